@@ -1,0 +1,21 @@
+# Notes
+
+## Open questions about the spec
+- **What happens when the queue is full and the average is still low?** A burst can do that, since
+  the average lags. The spec forbids a drop there, and the packet has nowhere to go. So the gateway
+  hands it back with the verdict `full`, which isn't a drop, and the caller holds it or discards it.
+- **Should a calm spell reset the since-drop counter?** Floyd and Jacobson's RED resets it while the
+  average is below the minimum threshold. The spec counts "packets admitted since the last drop", so
+  here only a drop resets it. After a long calm spell, the first early drop therefore comes almost
+  as soon as the average passes the minimum threshold.
+
+## Rules that must always hold
+1. The average stays between zero and the queue's capacity.
+2. No packet is dropped while the average is below the minimum threshold.
+3. Every packet is dropped once the average reaches the maximum threshold.
+4. Between the thresholds, a higher average or more packets admitted since the last drop never make
+   a drop less likely.
+5. The same key and the same arrivals give the same decisions: a decision depends only on the key,
+   the sequence number and the queue's state.
+6. The since-drop counter returns to zero after every drop.
+7. No packet vanishes: it's handed back at once, or it leaves the queue in the order it came.

@@ -1,0 +1,3 @@
+// A gateway queue that drops packets early and gently, and whose runs replay exactly.
+
+pub module
