@@ -1,0 +1,59 @@
+// Fixed-point numbers with 32 bits after the point, and the moving average that's kept in them.
+
+// The number of units in 1.
+pub const one: u64 = 1 << 32
+
+// A probability or a weight, from 0 to 1, in units of 2^-32.
+pub data Fraction { units: u64 } where units <= one
+
+// Returns the nearest fraction to numerator / denominator, which can't be more than 1.
+pub fn Fraction.ratio(numerator: u32, denominator: u32) -> Fraction {
+  require 0 < denominator, numerator <= denominator
+
+  claim 2 * (Int(result.units) * denominator - Int(numerator) * Int(one)).abs() <= denominator
+
+  Fraction { units: (u64(numerator) * one + u64(denominator) / 2) / u64(denominator) }
+}
+
+pub fn Fraction.to_float(self) -> F64 { F64(@units) / F64(one) }
+
+// An average queue length, in units of 2^-32 packets.
+pub data Average { units: u64 }
+
+// Returns the average that's exactly a whole number of packets.
+pub fn Average.whole(packets: u32) -> Average {
+  claim result.units == packets * (1 << 32)
+
+  Average { units: u64(packets) * one }
+}
+
+pub fn Average.to_float(self) -> F64 { F64(@units) / F64(one) }
+
+// Returns (1 - weight) * self + weight * length, rounded toward the length. Rounding any other way
+// would stall the average just short of a steady length, and so short of a threshold that's there.
+pub fn Average.with_sample(self, length: u32, weight: Fraction) -> Average {
+  require weight.units > 0
+
+  spec target = length * (1 << 32)
+  spec exact = ((1 << 32) - weight.units) * @units + weight.units * target
+
+  claim exact - (1 << 32) < result.units * (1 << 32) < exact + (1 << 32)
+  claim if @units < target { @units < result.units <= target }
+  claim if @units > target { @units > result.units >= target }
+  claim if @units == target { result == self }
+
+  sample = Average.whole(length).units
+  kept = kept_share(weight)
+  if @units < sample {
+    Average { units: sample - (sample - @units).mul_high(kept) }
+  } else {
+    Average { units: sample + (@units - sample).mul_high(kept) }
+  }
+}
+
+// Returns 1 - weight in units of 2^-64, so that `mul_high` multiplies by it.
+fn kept_share(weight: Fraction) -> u64 {
+  require weight.units > 0
+
+  (one - weight.units) * one
+}

@@ -1,0 +1,34 @@
+test "a ratio is rounded to the nearest unit" {
+  expect Fraction.ratio(0, 7).units == 0
+  expect Fraction.ratio(1, 4).to_float() == 0.25
+  expect Fraction.ratio(1, 3).units == 1_431_655_765
+  expect Fraction.ratio(2, 3).units == 2_863_311_531
+  expect Fraction.ratio(1, u32.max_value()).units == 1
+  expect Fraction.ratio(u32.max_value(), u32.max_value()).to_float() == 1.0
+}
+
+test "a sample moves the average by its weight" {
+  quarter = Fraction.ratio(1, 4)
+  expect Average.whole(2).with_sample(8, quarter).to_float() == 3.5
+  expect Average.whole(8).with_sample(2, quarter).to_float() == 6.5
+}
+
+test "with a weight of 1 the average is the last sample" (average: Average, length: u32) {
+  expect average.with_sample(length, Fraction.ratio(1, 1)) == Average.whole(length)
+}
+
+test "the average reaches a steady length exactly" {
+  (from, to) = each((u32(0), u32.max_value()), (u32.max_value(), u32(0)), (u32(3), u32(4)))
+  var average = Average.whole(from)
+  for _ in 0..25_000 { average = average.with_sample(to, Fraction.ratio(1, 500)) }
+  expect average == Average.whole(to)
+}
+
+test "the average follows one that's kept in floats" (lengths: List<u8>) {
+  var average = Average.whole(0), expected = 0.0
+  for length in lengths {
+    average = average.with_sample(length, Fraction.ratio(1, 10))
+    expected = 0.9 * expected + 0.1 * F64(length)
+    expect (average.to_float() - expected).abs() < 1e-6
+  }
+}
