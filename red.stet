@@ -6,6 +6,8 @@ must be proved
 must only panic explicitly
 
 import ./fixed
+import ./policy
 
 pub type Fraction = fixed.Fraction
 pub type Average = fixed.Average
+pub type Config = policy.Config
