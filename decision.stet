@@ -1,0 +1,62 @@
+// Decides one packet's fate, from nothing but the key, its sequence number and the queue's state.
+
+import siphash
+import ./fixed { Average, Fraction }
+import ./policy { Config }
+
+pub type SecretKey = [u8; 16]
+
+pub type Verdict =
+  | admitted
+  | early_drop   // The average was between the thresholds, and the packet was unlucky.
+  | forced_drop  // The average had reached the maximum threshold.
+  | full         // The packet wasn't dropped, but the queue had no room for it.
+
+pub fn Verdict.is_drop(self) -> Bool {
+  claim result == (self == :early_drop or self == :forced_drop)
+
+  self is :early_drop | :forced_drop
+}
+
+// The average already includes this arrival's sample, and is the one that gave the probability.
+pub data Decision { sequence: u64, verdict: Verdict, average: Average, probability: Fraction }
+
+// The queue as an arriving packet finds it.
+pub data State { length: u32, average: Average, since_drop: Size }
+
+pub fn decide(config: Config, key: SecretKey, sequence: u64, state: State) -> Decision {
+  require config.weight.units > 0, config.min_threshold <= config.max_threshold
+
+  claim result.sequence == sequence
+  claim result.average == state.average.with_sample(state.length, config.weight)
+  claim result.probability == config.drop_probability(result.average, state.since_drop)
+  claim result.verdict.is_drop() == (chance(key, sequence) < result.probability.units)
+  claim (result.verdict == :forced_drop) == config.has_reached_max(result.average)
+  claim if not result.verdict.is_drop() {
+    (result.verdict == :full) == (state.length >= config.capacity)
+  }
+
+  claim never allocates
+
+  average = state.average.with_sample(state.length, config.weight)
+  probability = config.drop_probability(average, state.since_drop)
+
+  // The hash is most of a decision's cost, so it's skipped where it can't matter.
+  verdict: Verdict = if average.units >= Average.whole(config.max_threshold).units {
+    :forced_drop
+  } else if probability.units > 0 and chance(key, sequence) < probability.units {
+    :early_drop
+  } else if state.length >= config.capacity {
+    :full
+  } else {
+    :admitted
+  }
+
+  Decision { sequence, verdict, average, probability }
+}
+
+// Returns a packet's draw, from 0 to just under 1 in a Fraction's units. Any change to the hash, or
+// to the bytes that it's given, would stop recorded experiments from replaying.
+pub fn chance(key: SecretKey, sequence: u64) -> u32 {
+  u32(siphash.siphash(key, sequence.le_bytes()) >> 32)
+}
