@@ -1,11 +1,15 @@
 // A gateway queue that drops packets early and gently, and whose runs replay exactly.
+//
+//     var gateway = Gateway<Text>.new(Config { capacity: 30, min_threshold: 5, max_threshold: 15 }, key)
+//     (decision, refused) = gateway.offer(1, "hello")
+//     next = gateway.dequeue()
 
 pub module
 
 must be proved
 must only panic explicitly
 
-import ./decision
+import ./decision { State, decide }
 import ./fixed
 import ./policy
 
@@ -15,3 +19,114 @@ pub type Config = policy.Config
 pub type SecretKey = decision.SecretKey
 pub type Verdict = decision.Verdict
 pub type Decision = decision.Decision
+
+pub type ConfigError = thresholds_out_of_order | zero_weight
+
+ConfigError is Shown {
+  fn text(self) -> Text {
+    match self {
+      :thresholds_out_of_order => "min_threshold is above max_threshold"
+      :zero_weight => "weight is 0, so the average would never move"
+    }
+  }
+}
+
+// A first-in, first-out queue of packets of any type, with Random Early Detection at its entrance.
+pub type Gateway<Packet: Owned> {
+  pub readonly config: Config,
+  key: SecretKey,
+  packets: Deque<Packet>,
+  pub readonly average: Average,
+
+  // The number of packets admitted since the last drop, or since the start.
+  pub readonly since_drop: Size,
+}
+  claim @config.min_threshold <= @config.max_threshold and @config.weight.units > 0
+  claim @packets.size <= @config.capacity
+  claim 0 <= @average.units <= @config.capacity * (1 << 32)
+
+// Returns an empty gateway. Whoever knows the key can predict its drops, so draw it at random, and
+// keep it to replay the run.
+pub fn Gateway.new(config: Config, key: SecretKey) -> Gateway<Packet> fails ConfigError {
+  claim fails == (config.min_threshold > config.max_threshold or config.weight.units == 0)
+  claim if succeeds {
+    result.config == config
+      and result.key == key
+      and result.length() == 0
+      and result.average.units == 0
+      and result.since_drop == 0
+  }
+
+  if config.min_threshold > config.max_threshold { fail :thresholds_out_of_order }
+  if config.weight.units == 0 { fail :zero_weight }
+  Gateway { config, key, packets: Deque(), average: Average.whole(0), since_drop: 0 }
+}
+
+// Returns the number of packets that are waiting.
+pub fn Gateway.length(self) -> u32 {
+  claim result == @packets.size
+
+  u32(@packets.size)
+}
+
+// Samples the queue's length into the average, and decides the packet's fate. Returns the decision,
+// and the packet itself unless it was admitted.
+//
+// A sequence number always draws the same chance. So number every transmission afresh, across all
+// flows, or an unlucky packet will be just as unlucky each time it's sent again.
+pub fn Gateway.offer(edit self, sequence: u64, take packet: Packet) -> (Decision, Packet?) {
+  spec verdict = result.0.verdict
+
+  claim result.0 == decide(@config, @key, sequence, (old self).state())
+  claim @average == result.0.average and @config == old @config and @key == old @key
+
+  claim if @config.is_below_min(@average) { not verdict.is_drop() }
+  claim if @config.has_reached_max(@average) { verdict.is_drop() }
+  claim if verdict.is_drop() { @since_drop == 0 }
+  claim if not verdict.is_drop() { @since_drop == old @since_drop + Int(verdict == :admitted) }
+  claim if not verdict.is_drop() {
+    (verdict == :full) == ((old self).length() == @config.capacity)
+  }
+
+  claim if verdict == :admitted {
+    result.1 is none and identical(@waiting(), (old self).waiting() + [old packet])
+  } else {
+    identical(result.1, some(old packet)) and identical(@waiting(), (old self).waiting())
+  }
+
+  decided = decide(@config, @key, sequence, @state())
+  @average = decided.average
+  match decided.verdict {
+    :admitted => {
+      @packets.push_back(packet)
+      @since_drop += 1
+      return (decided, none)
+    }
+    :early_drop | :forced_drop => @since_drop = 0
+    :full => {}
+  }
+
+  (decided, packet)
+}
+
+// Removes and returns the packet that has waited longest. Only arrivals sample the queue's length,
+// so this leaves the average alone.
+pub fn Gateway.dequeue(edit self) -> Packet? {
+  claim (result is none) == ((old self).length() == 0)
+  claim if result is some(packet) {
+    identical((old self).waiting(), [packet] + @waiting())
+  } else {
+    @length() == 0
+  }
+
+  claim identical(self, Gateway { ..old self, packets: @packets })
+
+  @packets.pop_front()
+}
+
+// The packets in the queue, oldest first.
+pub spec fn Gateway.waiting(self) -> [Packet] { @packets.items() }
+
+fn Gateway.state(self) -> State {
+  State { length: @length(), average: @average, since_drop: @since_drop }
+}

@@ -1,0 +1,52 @@
+const key: SecretKey = [0, 1, 2, 3, 4, 5, 6, 7, 8, 9, 10, 11, 12, 13, 14, 15]
+const config = Config { capacity: 30, min_threshold: 5, max_threshold: 15 }
+
+test "settings that make no sense are refused" {
+  expect Gateway<Int>.new(
+    Config { ..config, min_threshold: 16 },
+    key,
+  ) fails :thresholds_out_of_order
+  expect Gateway<Int>.new(Config { ..config, weight: Fraction.ratio(0, 1) }, key) fails :zero_weight
+}
+
+test "packets leave in the order they came" {
+  var gateway = Gateway<Text>.new(config, key)
+  for n, name in ["a", "b"] { expect gateway.offer(u64(n), name).1 is none }
+  expect gateway.length() == 2 and gateway.since_drop == 2
+  expect gateway.dequeue() == "a"
+  expect gateway.dequeue() == "b"
+  expect gateway.dequeue() is none
+}
+
+test "a burst that fills the queue under a low average is handed back, and not dropped" {
+  var gateway = Gateway<Int>.new(config, key)
+  for n in 0..30 { expect gateway.offer(u64(n), n).0.verdict == :admitted }
+  before = gateway.average
+  (decided, refused) = gateway.offer(30, 30)
+  expect decided.verdict == :full and decided.probability.units == 0 and refused == 30
+  expect gateway.length() == 30 and gateway.since_drop == 30
+  expect gateway.average.units > before.units
+}
+
+test "a stalled link ends in forced drops, even with the maximum threshold at the capacity" {
+  var gateway = Gateway<Int>.new(Config { capacity: 4, min_threshold: 3, max_threshold: 4 }, key)
+  for n in 0..20_000 { _ = gateway.offer(u64(n), n) }
+  (decided, refused) = gateway.offer(20_000, -1)
+  expect decided.verdict == :forced_drop and refused == -1
+  expect decided.average == Average.whole(4) and decided.probability.to_float() == 1.0
+  expect gateway.since_drop == 0
+}
+
+test "a gateway with no room admits nothing" {
+  var gateway = Gateway<Int>.new(Config { ..config, capacity: 0 }, key)
+  expect gateway.offer(1, 1).0.verdict == :full
+  expect gateway.average.units == 0
+}
+
+unique type Buffer { bytes: List<u8> }
+
+test "a packet that can't be copied goes through" {
+  var gateway = Gateway<Buffer>.new(config, key)
+  _ = gateway.offer(1, Buffer { bytes: [7] })
+  expect gateway.dequeue() is some(buffer) and buffer.bytes == [7]
+}
