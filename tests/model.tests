@@ -1,0 +1,112 @@
+// Compares the gateway with a plain version that shares none of its arithmetic.
+
+import red { Config, Fraction, Gateway, SecretKey, Verdict }
+import siphash
+
+const scale: i128 = 1 << 32
+
+type Model {
+  config: Config,
+  key: SecretKey,
+  queue: List<u64> = [],
+  average: i128 = 0,
+  since_drop: i128 = 0,
+}
+
+fn Model.sample(edit self) {
+  weight = i128(@config.weight.units)
+  length = i128(@queue.size) * scale
+  sum = (scale - weight) * @average + weight * length
+  @average = if @average < length { (sum + scale - 1) / scale } else { sum / scale }
+}
+
+fn Model.is_at_max(self) -> Bool { @average >= i128(@config.max_threshold) * scale }
+
+fn Model.probability(self) -> i128 {
+  low = i128(@config.min_threshold) * scale
+  high = i128(@config.max_threshold) * scale
+  if @average < low { return 0 }
+  if @is_at_max() { return scale }
+  base = i128(@config.max_probability.units) * (@average - low) / (high - low)
+  left = scale - @since_drop * base
+  if left <= 0 { scale } else { min(base * scale / left, scale) }
+}
+
+// Returns the verdict and the probability that was used.
+fn Model.arrive(edit self, sequence: u64) -> (Verdict, i128) {
+  @sample()
+  probability = @probability()
+  if i128(siphash.siphash(@key, sequence.le_bytes())) < probability * scale {
+    @since_drop = 0
+    return (if @is_at_max() { :forced_drop } else { :early_drop }, probability)
+  }
+
+  if @queue.size == Int(@config.capacity) { return (:full, probability) }
+  @queue.push(sequence)
+  @since_drop += 1
+  (:admitted, probability)
+}
+
+// The queues are short and the steps come in runs, so that a few steps cross both thresholds.
+type Few = u32 where it <= 12
+type Percent = u32 where it <= 100
+type Weight = Percent where it > 0
+type Step = arrive(first: u32, count: Few) | leave(count: Few)
+
+fn compare(config: Config, key: SecretKey, steps: [Step]) -> Set<Verdict> {
+  var gateway = Gateway<u64>.new(config, key), model = Model { config, key }, seen = Set<Verdict>()
+  for step in steps {
+    match step {
+      :arrive(first, count) => for n in 0..count {
+        sequence = u64(first) + u64(n)
+        (decided, refused) = gateway.offer(sequence, sequence)
+        expect (decided.verdict, i128(decided.probability.units)) == model.arrive(sequence)
+        expect decided.sequence == sequence and i128(decided.average.units) == model.average
+        expect refused == if decided.verdict == :admitted { none } else { some(sequence) }
+        seen.add(decided.verdict)
+      }
+      :leave(count) => for _ in 0..count {
+        expected: u64? = if model.queue.is_empty() { none } else { model.queue.remove(0) }
+        expect gateway.dequeue() == expected
+      }
+    }
+
+    expect Int(gateway.length()) == model.queue.size
+    expect i128(gateway.average.units) == model.average
+    expect i128(gateway.since_drop) == model.since_drop
+  }
+
+  seen
+}
+
+test "the gateway agrees with the model" (
+  capacity: Few,
+  a: Few,
+  b: Few,
+  top: Percent,
+  weight: Weight,
+  key: SecretKey,
+  steps: List<Step>,
+) {
+  config = Config {
+    capacity,
+    min_threshold: min(a, b),
+    max_threshold: max(a, b),
+    max_probability: Fraction.ratio(top, 100),
+    weight: Fraction.ratio(weight, 100),
+  }
+
+  _ = compare(config, key, steps)
+}
+
+test "they agree through a long run at the default weight, which meets every verdict" {
+  var steps = List<Step>()
+  for round in 0..3000 {
+    // The link is overloaded for 500 rounds, and then keeps up for 500.
+    steps.push(:arrive(u32(round * 6), 6))
+    steps.push(:leave(if round / 500 % 2 == 0 { 3 } else { 7 }))
+  }
+
+  seen = compare(Config { capacity: 30, min_threshold: 5, max_threshold: 15 }, [42; 16], steps)
+  expect seen == Set.of(Verdict.all)
+}
