@@ -51,6 +51,27 @@ pub fn Average.with_sample(self, length: u32, weight: Fraction) -> Average {
   }
 }
 
+// Returns self * (1 - weight)^samples, rounded down, which is the effect of that many samples of an
+// empty queue. It works by repeated squaring, so a long silence costs at most 64 steps.
+pub fn Average.decayed(self, samples: u64, weight: Fraction) -> Average {
+  require weight.units > 0
+
+  claim if samples == 0 or @units == 0 { result == self } else { result.units < @units }
+
+  var units = @units, kept = kept_share(weight), left = samples
+  while left > 0 {
+    invariant units <= @units and left <= samples
+    invariant if samples > 0 and @units > 0 { left > 0 or units < @units } else { units == @units }
+    decreases left
+
+    if left % 2 == 1 { units = units.mul_high(kept) }
+    kept = kept.mul_high(kept)
+    left /= 2
+  }
+
+  Average { units }
+}
+
 // Returns 1 - weight in units of 2^-64, so that `mul_high` multiplies by it.
 fn kept_share(weight: Fraction) -> u64 {
   require weight.units > 0

@@ -32,3 +32,25 @@ test "the average follows one that's kept in floats" (lengths: List<u8>) {
     expect (average.to_float() - expected).abs() < 1e-6
   }
 }
+
+// Both ways round down, at different points, and each loses at most a unit for each sample.
+test "decay matches that many samples of an empty queue" (
+  average: Average,
+  samples: u8,
+  weight: Fraction,
+) {
+  if weight.units == 0 { return }
+  var stepped = average
+  for _ in 0..samples { stepped = stepped.with_sample(0, weight) }
+  expect (i128(average.decayed(samples, weight).units) - i128(stepped.units)).abs() <= i128(samples)
+}
+
+test "decay is exact for halves, and accurate for the smallest weight" {
+  expect Average.whole(96).decayed(5, Fraction.ratio(1, 2)) == Average.whole(3)
+  slowest = Average.whole(1000).decayed(1 << 32, Fraction { units: 1 })
+  expect (slowest.to_float() - 1000.0 * F64(-1).exp()).abs() < 1e-6
+}
+
+test "the longest silence clears the largest average" {
+  expect Average.whole(u32.max_value()).decayed(u64.max_value(), Fraction { units: 1 }).units == 0
+}

@@ -124,6 +124,18 @@ pub fn Gateway.dequeue(edit self) -> Packet? {
   @packets.pop_front()
 }
 
+// Tells an empty gateway that its link stood idle for long enough to send `slots` packets, and
+// lowers the average as that many samples of an empty queue would. Without this, the first packets
+// after a silence are judged by the congestion that came before it.
+pub fn Gateway.idle(edit self, slots: u64) {
+  require @length() == 0
+
+  claim @average == (old @average).decayed(slots, @config.weight)
+  claim identical(self, Gateway { ..old self, average: @average })
+
+  @average = @average.decayed(slots, @config.weight)
+}
+
 // The packets in the queue, oldest first.
 pub spec fn Gateway.waiting(self) -> [Packet] { @packets.items() }
 

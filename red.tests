@@ -37,6 +37,15 @@ test "a stalled link ends in forced drops, even with the maximum threshold at th
   expect gateway.since_drop == 0
 }
 
+test "a silence clears old congestion, but only if the gateway is told of it" {
+  var gateway = Gateway<Int>.new(config, key)
+  for n in 0..5000 { _ = gateway.offer(u64(n), n) }
+  while gateway.dequeue() is not none {}
+  expect gateway.offer(5000, 0).0.verdict == :forced_drop
+  gateway.idle(1000)
+  expect gateway.offer(5001, 0).0.verdict == :admitted
+}
+
 test "a gateway with no room admits nothing" {
   var gateway = Gateway<Int>.new(Config { ..config, capacity: 0 }, key)
   expect gateway.offer(1, 1).0.verdict == :full
