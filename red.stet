@@ -139,6 +139,11 @@ pub fn Gateway.idle(edit self, slots: u64) {
 // The packets in the queue, oldest first.
 pub spec fn Gateway.waiting(self) -> [Packet] { @packets.items() }
 
+// Whether two gateways agree on all that a decision may depend on. Their packets may differ.
+pub spec fn Gateway.is_in_step_with(self, other: Gateway<Packet>) -> Bool {
+  @config == other.config and @key == other.key and @state() == other.state()
+}
+
 fn Gateway.state(self) -> State {
   State { length: @length(), average: @average, since_drop: @since_drop }
 }
