@@ -83,24 +83,14 @@ pub proof fn probability_never_falls(
   claim config.drop_probability(lower, fewer).units <= config.drop_probability(higher, more).units
 
   if not config.is_below_min(lower) and not config.has_reached_max(higher) {
-    base_never_falls(config, lower, higher)
     spread_never_falls(config.exact_base(lower), config.exact_base(higher), fewer, more)
   }
-}
-
-proof fn base_never_falls(config: Config, lower: Average, higher: Average) {
-  require config.min_threshold < config.max_threshold
-  require not config.is_below_min(lower), lower.units <= higher.units
-
-  claim 0 <= config.exact_base(lower) <= config.exact_base(higher)
 }
 
 proof fn spread_never_falls(lower: Int, higher: Int, fewer: Int, more: Int) {
   require 0 <= lower <= higher, 0 <= fewer <= more
 
   claim exact_spread(lower, fewer) <= exact_spread(higher, more)
-
-  prove fewer * lower <= more * higher
 
   if (more + 1) * higher < 1 << 32 {
     quotient_never_falls(

@@ -44,7 +44,6 @@ pub fn spares_light_traffic(config: Config, key: SecretKey, events: [Event]) -> 
 
   var gateway = Gateway<u64>.new(config, key)
   for event in events {
-    invariant gateway.config == config
     invariant gateway.average.units == 0 or config.is_below_min(gateway.average)
 
     match event {
