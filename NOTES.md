@@ -19,3 +19,12 @@
    the sequence number and the queue's state.
 6. The since-drop counter returns to zero after every drop.
 7. No packet vanishes: it's handed back at once, or it leaves the queue in the order it came.
+
+## Other rules
+- Every arrival is a sample for the average, whatever its verdict. A dequeue isn't one.
+- A packet that meets a full queue is judged first, so it may be dropped. If its verdict is `full`,
+  `since_drop` stays as it was, and offering it again is a new arrival.
+- A new gateway's average is 0. Neither `idle` nor an empty queue resets `since_drop`.
+- Equal thresholds give a step from never dropping to always dropping.
+- A threshold may be above the capacity, and then the average never reaches it. The capacity and
+  `max_probability` may be 0.

@@ -1,2 +1,93 @@
 # red
-A Random Early Detection queue whose runs replay exactly. SPEC.md describes it.
+A Random Early Detection (RED) queue for simulated networks, as a Stet package. It drops packets
+early and gently as its average length grows. Each drop is decided by a keyed hash of the packet's
+sequence number, in integer arithmetic, so the same key and arrivals replay a run exactly.
+
+Add it to a project with `stet add PATH/TO/THIS/FOLDER net/red`, and then:
+
+```stet
+import arrays
+import net/red { Config, Gateway, SecretKey }
+
+fn main() {
+  // Keep the key to replay the run, and keep it from anyone who shouldn't predict the drops.
+  key: SecretKey = arrays.from_list(Random.bytes(16)) else panic("asked for 16 bytes")
+  config = Config { capacity: 30, min_threshold: 5, max_threshold: 15 }
+  var gateway = Gateway<Text>.new(config, key)
+
+  for n in 0..1000 {
+    (decision, refused) = gateway.offer(u64(n), "packet {n}")
+    if refused is some(packet) {
+      Console.print("{packet}: {decision.verdict.name} at {decision.average.to_float()}")
+    }
+
+    // The link sends nine packets for every ten that arrive.
+    if n % 10 != 0 { _ = gateway.dequeue() }
+  }
+}
+```
+
+| Call | What it does |
+|-|-|
+| `Gateway<T>.new(config, key)` | Makes an empty gateway. It fails if the thresholds are out of order or the weight is 0. |
+| `offer(sequence, packet)` | Returns a `Decision`, and the packet too unless it was admitted. |
+| `dequeue()` | Removes and returns the oldest packet, if there is one. |
+| `idle(slots)` | Lets the average decay for the time it takes to send that many packets. The queue must be empty. |
+| `length()`, `average`, `since_drop`, `config` | Read the gateway's state. |
+
+A `Decision` has the `sequence`, the `average` and `probability` that were used, and a `verdict`:
+`admitted`, `early_drop`, `forced_drop` or `full`. **`full` isn't a drop.** The queue had no room,
+so the packet is yours to hold or discard. Count it as a loss if you discard it.
+
+A sequence number always draws the same chance. So give every transmission a new number, across all
+flows, and don't let a sender choose it.
+
+## The algorithm
+On each arrival, with `length` packets already waiting:
+
+    average     = (1 - weight) * average + weight * length
+    base        = max_probability * (average - min_threshold) / (max_threshold - min_threshold)
+    probability = 0 below min_threshold, 1 from max_threshold up,
+                  and otherwise base / (1 - since_drop * base), up to 1
+    chance      = the top 32 bits of SipHash-2-4(key, the sequence's 8 little-endian bytes) / 2^32
+
+The packet is dropped if `chance < probability`. Numbers have 32 bits after the point, which is why
+the capacity and the thresholds are u32s. The average is rounded toward `length`, and the rest down.
+`weight` is 1/500 and `max_probability` is 1/50 unless you set them, as in
+`weight: Fraction.ratio(1, 64)`.
+
+## Demo and benchmark
+The demo runs eight TCP-like senders through one gateway, and prints each decision as CSV. Without a
+key, it draws one and logs it.
+
+    stet build demo/main.stet -o tmp/demo
+    tmp/demo 000102030405060708090a0b0c0d0e0f > tmp/run.csv
+
+    stet build bench/main.stet -o tmp/bench
+    tmp/bench
+
+On one x86-64 core, an offer and a dequeue take about 6 ns below the minimum threshold, and 28 ns
+between the thresholds.
+
+## What's proved
+- The average stays between zero and the capacity, and the queue never holds more than that.
+- No packet is dropped below the minimum threshold, and every packet is dropped at or above the
+  maximum.
+- Each arrival's average and probability follow the formulas above, and the packet is dropped
+  exactly when its chance is below that probability.
+- A higher average or a higher `since_drop` never lowers the probability. Short of the maximum
+  threshold, the packet after a drop faces no more than `max_probability`.
+- `since_drop` returns to zero at every drop, and otherwise counts the packets admitted.
+- Two runs with the same settings, key and events make the same decisions, whatever the packets hold.
+- While every packet has found room, and fewer than `min_threshold` waiting, all are admitted.
+- A packet is either handed back or queued, and queued packets leave in order.
+- `idle` never raises the average, and changes nothing else.
+
+The gateway's proofs are checked for packets of Int, and the two about whole runs for Text and u64.
+
+These are only tested: that the chance is the hash given above, that drops are evenly spread and
+differ from key to key, and how far `idle` lowers the average. Tests also compare the gateway with a
+plain model. That outsiders can't predict drops rests on SipHash and on the key staying secret.
+
+These are checked at run time, and panic: `idle` on a queue that isn't empty, a `Fraction` above 1
+or with a denominator of 0, and more than 2^56 admissions without a drop.

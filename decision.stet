@@ -41,7 +41,7 @@ pub fn decide(config: Config, key: SecretKey, sequence: u64, state: State) -> De
   average = state.average.with_sample(state.length, config.weight)
   probability = config.drop_probability(average, state.since_drop)
 
-  // The hash is most of a decision's cost, so it's skipped where it can't matter.
+  // The hash is only worked out between the thresholds, where it can change the verdict.
   verdict: Verdict = if average.units >= Average.whole(config.max_threshold).units {
     :forced_drop
   } else if probability.units > 0 and chance(key, sequence) < probability.units {

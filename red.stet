@@ -1,6 +1,7 @@
 // A gateway queue that drops packets early and gently, and whose runs replay exactly.
 //
-//     var gateway = Gateway<Text>.new(Config { capacity: 30, min_threshold: 5, max_threshold: 15 }, key)
+//     config = Config { capacity: 30, min_threshold: 5, max_threshold: 15 }
+//     var gateway = Gateway<Text>.new(config, key)
 //     (decision, refused) = gateway.offer(1, "hello")
 //     next = gateway.dequeue()
 
