@@ -6,12 +6,13 @@ sequence number, in integer arithmetic, so the same key and arrivals replay a ru
 Add it to a project with `stet add PATH/TO/THIS/FOLDER net/red`, and then:
 
 ```stet
-import arrays
 import net/red { Config, Gateway, SecretKey }
 
 fn main() {
   // Keep the key to replay the run, and keep it from anyone who shouldn't predict the drops.
-  key: SecretKey = arrays.from_list(Random.bytes(16)) else panic("asked for 16 bytes")
+  var key: SecretKey = [0; 16]
+  key.copy_from(Random.bytes(16))
+
   config = Config { capacity: 30, min_threshold: 5, max_threshold: 15 }
   var gateway = Gateway<Text>.new(config, key)
 

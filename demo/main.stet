@@ -2,7 +2,6 @@
 // decision as CSV, for plotting. With no argument it draws a key and logs it. Pass that key to
 // replay the run.
 
-import arrays
 import codec
 import red { Config, Fraction, Gateway, SecretKey }
 
@@ -61,16 +60,22 @@ fn simulate_link(key: SecretKey) -> List<Text> {
   rows
 }
 
-fn parse_key(hex: [u8]) -> SecretKey? { arrays.from_list(try codec.from_hex(hex)) }
-
-fn main() -> u8 {
-  chosen: SecretKey? = match Env.args() {
-    [] => arrays.from_list(Random.bytes(16))
-    [hex] => parse_key(hex)
-    else => none
+// Returns the key that the arguments give, or a random one if there are no arguments.
+fn choose_key() -> SecretKey? {
+  bytes = match Env.args() {
+    [] => Random.bytes(16)
+    [hex] => try codec.from_hex(hex)
+    else => return none
   }
 
-  key = chosen else {
+  var key: SecretKey = [0; 16]
+  if bytes.size != key.size { return none }
+  key.copy_from(bytes)
+  key
+}
+
+fn main() -> u8 {
+  key = choose_key() else {
     Log.line("usage: demo [KEY], where KEY is 32 hex digits")
     return 2
   }
