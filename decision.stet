@@ -58,5 +58,7 @@ pub fn decide(config: Config, key: SecretKey, sequence: u64, state: State) -> De
 // Returns a packet's draw, from 0 to just under 1 in a Fraction's units. Any change to the hash, or
 // to the bytes that it's given, would stop recorded experiments from replaying.
 pub fn chance(key: SecretKey, sequence: u64) -> u32 {
+  claim result == siphash.siphash_spec(key[..], sequence.le_bytes(), 2, 4) / (1 << 32)
+
   u32(siphash.siphash(key, sequence.le_bytes()) >> 32)
 }

@@ -17,6 +17,22 @@ test "a chance is the top half of the sequence number's SipHash" {
   expect chance(key, 0x0706_0504_0302_0100) == 0x93f5_f579
 }
 
+const high_key: SecretKey = [
+  0xf0, 0xf1, 0xf2, 0xf3, 0xf4, 0xf5, 0xf6, 0xf7, 0xf8, 0xf9, 0xfa, 0xfb, 0xfc, 0xfd, 0xfe, 0xff,
+]
+
+// These come from OpenSSL's SipHash, so they would also show a change in Stet's.
+test chance {
+  key, 0                          => 0x39d3_851c
+  key, 1                          => 0x2b91_b2b0
+  key, 0x8000_0000                => 0x0581_99c6
+  key, 0x1_0000_0000              => 0x6e5e_ce29
+  key, 0x8000_0000_0000_0000      => 0x45f9_3120
+  key, 0xffff_ffff_ffff_ffff      => 0x2a68_ff30
+  high_key, 0                     => 0xe6dc_3d4a
+  high_key, 0xffff_ffff_ffff_ffff => 0x43fb_9df6
+}
+
 test "a packet is dropped only if its chance is strictly below the probability" {
   probability = each(u64(0x93f5_f579), u64(0x93f5_f57a))
 
