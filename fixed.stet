@@ -10,7 +10,7 @@ pub data Fraction { units: u64 } where units <= one
 pub fn Fraction.ratio(numerator: u32, denominator: u32) -> Fraction {
   require 0 < denominator, numerator <= denominator
 
-  claim 2 * (Int(result.units) * denominator - Int(numerator) * Int(one)).abs() <= denominator
+  claim 2 * (Int(result.units) * denominator - Int(numerator) * (1 << 32)).abs() <= denominator
 
   Fraction { units: (u64(numerator) * one + u64(denominator) / 2) / u64(denominator) }
 }
@@ -38,6 +38,8 @@ pub fn Average.with_sample(self, length: u32, weight: Fraction) -> Average {
   spec exact = ((1 << 32) - weight.units) * @units + weight.units * target
 
   claim exact - (1 << 32) < result.units * (1 << 32) < exact + (1 << 32)
+  claim if @units < target { result.units * (1 << 32) >= exact }
+  claim if @units > target { result.units * (1 << 32) <= exact }
   claim if @units < target { @units < result.units <= target }
   claim if @units > target { @units > result.units >= target }
   claim if @units == target { result == self }

@@ -45,6 +45,7 @@ pub type Gateway<Packet: Owned> {
   claim @config.min_threshold <= @config.max_threshold and @config.weight.units > 0
   claim @packets.size <= @config.capacity
   claim 0 <= @average.units <= @config.capacity * (1 << 32)
+  claim every method { @config == old @config and @key == old @key }
 
 // Returns an empty gateway. Whoever knows the key can predict its drops, so draw it at random, and
 // keep it to replay the run.
@@ -146,5 +147,8 @@ pub spec fn Gateway.is_in_step_with(self, other: Gateway<Packet>) -> Bool {
 }
 
 fn Gateway.state(self) -> State {
+  claim result.length == @waiting().size
+  claim result.average == @average and result.since_drop == @since_drop
+
   State { length: @length(), average: @average, since_drop: @since_drop }
 }
