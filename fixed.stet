@@ -1,5 +1,7 @@
 // Fixed-point numbers with 32 bits after the point, and the moving average that's kept in them.
 
+part proofs/decay
+
 // The number of units in 1.
 pub const one: u64 = 1 << 32
 
@@ -58,12 +60,21 @@ pub fn Average.with_sample(self, length: u32, weight: Fraction) -> Average {
 pub fn Average.decayed(self, samples: u64, weight: Fraction) -> Average {
   require weight.units > 0
 
+  // The true answer is exact / scale.
+  spec exact = @units * ((1 << 32) - Int(weight.units)).power(samples)
+  spec scale = (1 << 32).power(samples)
+
+  claim result.units == by_squaring(@units, ((1 << 32) - weight.units) * (1 << 32), samples)
+  claim result.units * scale <= exact <= (result.units + samples) * scale
   claim if samples == 0 or @units == 0 { result == self } else { result.units < @units }
+
+  proof decay_is_accurate(@units, (1 << 32) - weight.units, samples)
 
   var units = @units, kept = kept_share(weight), left = samples
   while left > 0 {
     invariant units <= @units and left <= samples
     invariant if samples > 0 and @units > 0 { left > 0 or units < @units } else { units == @units }
+    invariant by_squaring(units, kept, left) == by_squaring(@units, kept_share(weight), samples)
     decreases left
 
     if left % 2 == 1 { units = units.mul_high(kept) }
@@ -72,6 +83,20 @@ pub fn Average.decayed(self, samples: u64, weight: Fraction) -> Average {
   }
 
   Average { units }
+}
+
+// units * (kept / 2^64)^samples, by repeated squaring with each product rounded down. Recorded
+// experiments depend on just where it rounds, so a more accurate way would stop them from
+// replaying.
+pub spec fn by_squaring(units: Int, kept: Int, samples: Int) -> Int {
+  decreases samples
+
+  if samples <= 0 { return units }
+  by_squaring(
+    if samples % 2 == 1 { units * kept / (1 << 64) } else { units },
+    kept * kept / (1 << 64),
+    samples / 2,
+  )
 }
 
 // Returns 1 - weight in units of 2^-64, so that `mul_high` multiplies by it.

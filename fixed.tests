@@ -51,6 +51,15 @@ test "decay is exact for halves, and accurate for the smallest weight" {
   expect (slowest.to_float() - 1000.0 * F64(-1).exp()).abs() < 1e-6
 }
 
+// A silence of 1 / weight slots leaves about 1/e of the average, so each length has a weight to
+// suit.
+test "decay follows one that's worked out in floats, for silences of every size" {
+  samples = each(u32(3), 97, 2000, 2001, 65_537, 999_999, 1_000_000, 123_456_789, u32.max_value())
+  weight = Fraction.ratio(1, samples)
+  expected = 1000.0 * (1.0 - weight.to_float()).pow(F64(samples))
+  expect (Average.whole(1000).decayed(samples, weight).to_float() - expected).abs() < 1e-6
+}
+
 test "the longest silence clears the largest average" {
   expect Average.whole(u32.max_value()).decayed(u64.max_value(), Fraction { units: 1 }).units == 0
 }
