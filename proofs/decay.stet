@@ -18,8 +18,6 @@ proof fn decay_is_accurate(units: Int, kept: Int, samples: Int) {
   never_far_too_low(units, kept * (1 << 32), samples)
   power_of_product(kept, 1 << 32, samples)
   power_of_product(1 << 32, 1 << 32, samples)
-  cancel(decayed * scale, units * kept.power(samples), scale)
-  cancel(units * kept.power(samples), (decayed + samples) * scale, scale)
 }
 
 proof fn never_too_high(units: Int, kept: Int, samples: Int) {
@@ -42,6 +40,8 @@ proof fn never_too_high(units: Int, kept: Int, samples: Int) {
   power_grows_with_base(squared * whole_share(), kept * kept, half)
   scale_up(decayed * scale, next * squared.power(half), scale)
   scale_up(squared.power(half) * scale, kept.power(2 * half), next)
+
+  // The bound holds for an even number of samples, which leaves at most one.
   prove decayed * whole_share().power(2 * half) <= next * kept.power(2 * half)
   if samples % 2 == 1 {
     scale_up(next * whole_share(), units * kept, kept.power(2 * half))
@@ -69,6 +69,8 @@ proof fn never_far_too_low(units: Int, kept: Int, samples: Int) {
   power_grows_with_base(kept * kept, (squared + 1) * whole_share(), half)
   scale_up(kept.power(2 * half), (squared + 1).power(half) * scale, next)
   scale_up(next * (squared + 1).power(half), (decayed + 2 * half) * scale, scale)
+
+  // The bound holds for an even number of samples, which leaves at most one.
   prove next * kept.power(2 * half) <= (decayed + 2 * half) * whole_share().power(2 * half)
   if samples % 2 == 1 {
     power_grows_with_base(kept, whole_share(), 2 * half)
@@ -93,8 +95,6 @@ proof fn one_more_unit(units: Int, kept: Int, times: Int) {
     units * kept.power(times - 1) + (times - 1) * scale,
     kept + 1,
   )
-  scale_up(units, whole_share(), kept.power(times - 1))
-  scale_up(kept + 1, whole_share(), (times - 1) * scale)
 }
 
 proof fn power_of_square(base: Int, times: Int) {
@@ -110,10 +110,4 @@ proof fn scale_up(low: Int, high: Int, factor: Int) {
   require low <= high, 0 <= factor
 
   claim low * factor <= high * factor
-}
-
-proof fn cancel(low: Int, high: Int, factor: Int) {
-  require low * factor <= high * factor, 0 < factor
-
-  claim low <= high
 }
