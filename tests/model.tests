@@ -51,14 +51,14 @@ fn Model.arrive(edit self, sequence: u64) -> (Verdict, i128) {
 type Few = u32 where it <= 12
 type Percent = u32 where it <= 100
 type Weight = Percent where it > 0
-type Step = arrive(first: u32, count: Few) | leave(count: Few)
+type Step = arrive(first: u64, count: Few) | leave(count: Few) | idle(slots: u16)
 
 fn compare(config: Config, key: SecretKey, steps: [Step]) -> Set<Verdict> {
   var gateway = Gateway<u64>.new(config, key), model = Model { config, key }, seen = Set<Verdict>()
   for step in steps {
     match step {
       :arrive(first, count) => for n in 0..count {
-        sequence = u64(first) + u64(n)
+        sequence = first +% u64(n)
         (decided, refused) = gateway.offer(sequence, sequence)
         expect (decided.verdict, i128(decided.probability.units)) == model.arrive(sequence)
         expect decided.sequence == sequence and i128(decided.average.units) == model.average
@@ -68,6 +68,14 @@ fn compare(config: Config, key: SecretKey, steps: [Step]) -> Set<Verdict> {
       :leave(count) => for _ in 0..count {
         expected: u64? = if model.queue.is_empty() { none } else { model.queue.remove(0) }
         expect gateway.dequeue() == expected
+      }
+      :idle(slots) => if model.queue.is_empty() {
+        gateway.idle(slots)
+        for _ in 0..slots { model.sample() }
+
+        // The two round at different points, so the model goes on from the gateway's average.
+        expect (i128(gateway.average.units) - model.average).abs() <= i128(slots)
+        model.average = i128(gateway.average.units)
       }
     }
 
@@ -103,10 +111,25 @@ test "they agree through a long run at the default weight, which meets every ver
   var steps = List<Step>()
   for round in 0..3000 {
     // The link is overloaded for 500 rounds, and then keeps up for 500.
-    steps.push(:arrive(u32(round * 6), 6))
+    steps.push(:arrive(u64(round * 6), 6))
     steps.push(:leave(if round / 500 % 2 == 0 { 3 } else { 7 }))
   }
 
   seen = compare(Config { capacity: 30, min_threshold: 5, max_threshold: 15 }, [42; 16], steps)
   expect seen == Set.of(Verdict.all)
+}
+
+test "they agree on silences that leave part of a high average" {
+  slots = each(u16(1), 500, 2001, 5000, 65_535)
+  config = Config {
+    capacity: 12,
+    min_threshold: 1,
+    max_threshold: 12,
+    weight: Fraction.ratio(1, 10_000),
+  }
+
+  var steps = List<Step>()
+  for round in 0..1000 { steps.push(:arrive(u64(round * 12), 12)) }
+  steps.extend([:leave(12), :idle(slots), :arrive(1 << 63, 12)])
+  _ = compare(config, [42; 16], steps)
 }
