@@ -7,6 +7,13 @@ const config = Config {
 
 fn just_under(packets: u32) -> Average { Average { units: Average.whole(packets).units - 1 } }
 
+// A run that was recorded with the defaults only replays while they stay the same.
+test "the defaults are 1/50 and 1/500, to the nearest unit" {
+  defaults = Config { capacity: 30, min_threshold: 5, max_threshold: 15 }
+  expect defaults.max_probability.units == 85_899_346
+  expect defaults.weight.units == 8_589_935
+}
+
 test "the probability at each side of each threshold" {
   expect config.drop_probability(just_under(4), 1 << 56).units == 0
   expect config.drop_probability(Average.whole(4), 1 << 56).units == 0
