@@ -1,3 +1,6 @@
+import sim
+import tasks
+
 test "a ratio is rounded to the nearest unit" {
   expect Fraction.ratio(0, 7).units == 0
   expect Fraction.ratio(1, 4).to_float() == 0.25
@@ -5,6 +8,18 @@ test "a ratio is rounded to the nearest unit" {
   expect Fraction.ratio(2, 3).units == 2_863_311_531
   expect Fraction.ratio(1, u32.max_value()).units == 1
   expect Fraction.ratio(u32.max_value(), u32.max_value()).to_float() == 1.0
+}
+
+test "a ratio above 1, or with a denominator of 0, panics" {
+  (numerator, denominator) = each((u32(3), u32(2)), (u32(1), u32(0)), (u32(0), u32(0)))
+  sim.allow_panics(1)
+  expect tasks.isolated(() => Fraction.ratio(numerator, denominator)) fails tasks.StopReport { .. }
+}
+
+test "a fraction of more than 2^32 units panics" {
+  units = each((u64(1) << 32) + 1, u64.max_value())
+  sim.allow_panics(1)
+  expect tasks.isolated(() => Fraction { units }) fails tasks.StopReport { .. }
 }
 
 test "a sample moves the average by its weight" {

@@ -1,3 +1,6 @@
+import sim
+import tasks
+
 const key: SecretKey = [0, 1, 2, 3, 4, 5, 6, 7, 8, 9, 10, 11, 12, 13, 14, 15]
 const config = Config { capacity: 30, min_threshold: 5, max_threshold: 15 }
 
@@ -7,6 +10,11 @@ test "settings that make no sense are refused" {
     key,
   ) fails :thresholds_out_of_order
   expect Gateway<Int>.new(Config { ..config, weight: Fraction.ratio(0, 1) }, key) fails :zero_weight
+}
+
+test "a refusal says which setting is wrong" {
+  expect "{ConfigError.thresholds_out_of_order}" == "min_threshold is above max_threshold"
+  expect "{ConfigError.zero_weight}" == "weight is 0, so the average would never move"
 }
 
 test "packets leave in the order they came" {
@@ -44,6 +52,15 @@ test "a silence clears old congestion, but only if the gateway is told of it" {
   expect gateway.offer(5000, 0).0.verdict == :forced_drop
   gateway.idle(1000)
   expect gateway.offer(5001, 0).0.verdict == :admitted
+}
+
+test "a silence while packets are waiting is a mistake, and panics" {
+  sim.allow_panics(1)
+  expect tasks.isolated(() => {
+    var gateway = Gateway<Int>.new(config, key)
+    _ = gateway.offer(1, 1)
+    gateway.idle(1)
+  }) fails tasks.StopReport { .. }
 }
 
 test "a gateway with no room admits nothing" {
