@@ -16,6 +16,12 @@ test "the same key replays the run, and another key doesn't" {
   expect run(["100102030405060708090a0b0c0d0e0f"]).output != first.output
 }
 
+test "with no argument it draws a new key, and logs one that replays the run" {
+  first = run([])
+  expect first.code == 0 and run([]).log != first.log
+  expect run([first.log[0].trim_prefix("key ")]) == first
+}
+
 test "early drops alone keep the queue from filling" {
   rows = simulate_link([7; 16])
   expect rows.any(row => row.ends_with("early_drop"))
@@ -24,5 +30,10 @@ test "early drops alone keep the queue from filling" {
 
 test "a key that isn't 32 hex digits is refused" {
   refused = run([each("", "0001", "z00102030405060708090a0b0c0d0e0f")])
+  expect refused.code == 2 and refused.output == ""
+}
+
+test "a second argument is refused" {
+  refused = run(["000102030405060708090a0b0c0d0e0f", "more"])
   expect refused.code == 2 and refused.output == ""
 }
