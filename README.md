@@ -41,7 +41,8 @@ A `Decision` has the `sequence`, the `average` and `probability` that were used,
 so the packet is yours to hold or discard. Count it as a loss if you discard it.
 
 A sequence number always draws the same chance. So give every transmission a new number, across all
-flows, and don't let a sender choose it.
+flows, and don't let a sender choose it. A gateway never gives out its key, but code that holds one
+can try packets on a copy, so keep the gateway from outsiders too.
 
 ## The algorithm
 On each arrival, with `length` packets already waiting:
@@ -55,7 +56,7 @@ On each arrival, with `length` packets already waiting:
 The packet is dropped if `chance < probability`. Numbers have 32 bits after the point, which is why
 the capacity and the thresholds are u32s. The average is rounded toward `length`, and the rest down.
 `weight` is 1/500 and `max_probability` is 1/50 unless you set them, as in
-`weight: Fraction.ratio(1, 64)`.
+`weight: Fraction.ratio(1, 64)`. `idle(slots)` multiplies the average by `(1 - weight)^slots`.
 
 ## Demo and benchmark
 The demo runs eight TCP-like senders through one gateway, and prints each decision as CSV. Without a
@@ -74,21 +75,32 @@ between the thresholds.
 - The average stays between zero and the capacity, and the queue never holds more than that.
 - No packet is dropped below the minimum threshold, and every packet is dropped at or above the
   maximum.
-- Each arrival's average and probability follow the formulas above, and the packet is dropped
-  exactly when its chance is below that probability.
+- Each arrival's average, probability and chance follow the formulas above, rounding included, and
+  the packet is dropped exactly when its chance is below that probability.
 - A higher average or a higher `since_drop` never lowers the probability. Short of the maximum
   threshold, the packet after a drop faces no more than `max_probability`.
 - `since_drop` returns to zero at every drop, and otherwise counts the packets admitted.
 - Two runs with the same settings, key and events make the same decisions, whatever the packets hold.
 - While every packet has found room, and fewer than `min_threshold` waiting, all are admitted.
 - A packet is either handed back or queued, and queued packets leave in order.
-- `idle` never raises the average, and changes nothing else.
+- `idle` never raises the average, and changes nothing else. It leaves no more than its formula
+  gives, and at most 2^-32 packets less for each slot. Just where it rounds is proved too.
+- No call changes a gateway's key or settings.
 
 The gateway's proofs are checked for packets of Int, and the two about whole runs for Text and u64.
+They take SipHash-2-4 to be what Stet's standard library defines. They're about one version of the
+package, and don't cover `to_float`, the demo or the benchmark. That outsiders can't predict drops
+isn't proved: it rests on SipHash and on the key staying secret.
 
-These are only tested: that the chance is the hash given above, that drops are evenly spread and
-differ from key to key, and how far `idle` lowers the average. Tests also compare the gateway with a
-plain model. That outsiders can't predict drops rests on SipHash and on the key staying secret.
+## What's only tested
+- Runs replay from one version to the next. Three whole runs are pinned to decisions that a separate
+  implementation recorded, and are replayed in native, JavaScript and Wasm builds.
+- Chances match OpenSSL's SipHash, and the defaults are 1/50 and 1/500.
+- Drops are evenly spread, and differ from key to key.
+- `idle` stays accurate over billions of slots, where the proved bound is a packet or more.
+- The gateway agrees with a plain model, through arrivals, departures and silences.
+- A user's program doesn't compile if it reads a gateway's key, prints or encodes a gateway, or sets
+  its fields (test/misuse.sh).
 
 These are checked at run time, and panic: `idle` on a queue that isn't empty, a `Fraction` above 1
 or with a denominator of 0, and more than 2^56 admissions without a drop.
