@@ -39,7 +39,6 @@ proof fn never_too_high(units: Int, kept: Int, samples: Int) {
   power_of_product(squared, whole_share(), half)
   power_grows_with_base(squared * whole_share(), kept * kept, half)
   scale_up(decayed * scale, next * squared.power(half), scale)
-  scale_up(squared.power(half) * scale, kept.power(2 * half), next)
 
   // The bound holds for an even number of samples, which leaves at most one.
   prove decayed * whole_share().power(2 * half) <= next * kept.power(2 * half)
