@@ -19,8 +19,8 @@
    the sequence number and the queue's state.
 6. The since-drop counter returns to zero after every drop.
 7. No packet vanishes: it's handed back at once, or it leaves the queue in the order it came.
-8. A run that was recorded with one version replays on every later one. So the hash, the rounding and
-   the default settings never change.
+8. A run that was recorded with one version replays on every later one. So the hash, the rounding
+   and the default settings never change.
 9. A gateway never gives out its key, and only its own methods change its state.
 
 ## Other rules

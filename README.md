@@ -89,15 +89,15 @@ between the thresholds.
 
 The gateway's proofs are checked for packets of Int, and the two about whole runs for Text and u64.
 They take SipHash-2-4 to be what Stet's standard library defines. They're about one version of the
-package, and don't cover `to_float`, the demo or the benchmark. That outsiders can't predict drops
-isn't proved: it rests on SipHash and on the key staying secret.
+package, and don't cover the default settings, `to_float`, the demo or the benchmark. That outsiders
+can't predict drops isn't proved: it rests on SipHash and on the key staying secret.
 
 ## What's only tested
 - Runs replay from one version to the next. Three whole runs are pinned to decisions that a separate
   implementation recorded, and are replayed in native, JavaScript and Wasm builds.
 - Chances match OpenSSL's SipHash, and the defaults are 1/50 and 1/500.
 - Drops are evenly spread, and differ from key to key.
-- `idle` stays accurate over billions of slots, where the proved bound is a packet or more.
+- `idle` is still accurate at 2^32 slots, where the proved bound has grown to a whole packet.
 - The gateway agrees with a plain model, through arrivals, departures and silences.
 - A user's program doesn't compile if it reads a gateway's key, prints or encodes a gateway, or sets
   its fields (test/misuse.sh).
