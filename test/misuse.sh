@@ -1,6 +1,7 @@
 #!/bin/sh
-# Adds the package to an empty project, and checks what its user can't do: learn the key, or change
-# the gateway's state behind its back. It runs in the package's folder.
+# Adds the package to an empty project, and checks what its user can't do: learn the key, try a
+# packet on a copy of a gateway, or change a gateway's state behind its back. It runs in the
+# package's folder.
 set -eu
 
 package=$PWD
@@ -50,6 +51,8 @@ refused not-printable 'Console.print("{gateway}")'
 refused unmet-trait '_ = json.encode(gateway)'
 refused not-comparable '_ = gateway == gateway'
 refused not-listed '_ = decision.chance([7; 16], 1)'
+
+refused unmet-trait 'var trial = copy gateway; _ = trial.offer(2, 2); _ = gateway.offer(2, 2)'
 
 refused private-field '_ = gateway.packets.size'
 refused private-field 'gateway.config.capacity = 0'
