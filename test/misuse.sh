@@ -8,12 +8,23 @@ package=$PWD
 project=$(mktemp -d)
 trap 'rm -rf "$project"' EXIT
 
-# A new call that hands the key out would have a name that the lines below don't know.
-signatures=$(stet doc red.stet --quiet)
-if echo "$signatures" | grep -E -- '->.*(SecretKey|\[u8; 16\])|edit \w+: SecretKey'; then
-  echo "that call gives out a key" >&2
-  exit 1
-fi
+# Anything that's given a gateway could leak its key or its chances, under any name and as any type.
+# So this lists all that a user can do with one, and `unique` rules out every way to copy it. Before
+# you add a line, make sure that it tells nothing of a packet that hasn't been offered.
+cat > "$project/allowed" <<'INTERFACE'
+pub unique type Gateway<Packet: Owned> {
+  pub readonly config: Config,
+  pub readonly average: Average,
+  pub readonly since_drop: Size,
+pub fn Gateway.new(config: Config, key: SecretKey) -> Gateway<Packet> fails ConfigError
+pub fn Gateway.length(self) -> u32
+pub fn Gateway.offer(edit self, sequence: u64, take packet: Packet) -> (Decision, Packet?)
+pub fn Gateway.dequeue(edit self) -> Packet?
+pub fn Gateway.idle(edit self, slots: u64) require @length() == 0
+pub data Decision { sequence: u64, verdict: Verdict, average: Average, probability: Fraction }
+INTERFACE
+stet doc red.stet | sed 's| *//.*||' | grep -E 'Gateway|^  pub |data Decision' |
+  diff "$project/allowed" - >&2
 
 cd "$project"
 cp "$package/package.stet" .
