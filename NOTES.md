@@ -21,7 +21,7 @@
 7. No packet vanishes: it's handed back at once, or it leaves the queue in the order it came.
 8. A run that was recorded with one version replays on every later one. So the hash, the rounding
    and the default settings never change.
-9. A gateway never gives out its key, and only its own methods change its state.
+9. A gateway never gives out its key and can't be copied, and only its own methods change its state.
 
 ## Other rules
 - Every arrival is a sample for the average, whatever its verdict. A dequeue isn't one.

@@ -41,8 +41,9 @@ A `Decision` has the `sequence`, the `average` and `probability` that were used,
 so the packet is yours to hold or discard. Count it as a loss if you discard it.
 
 A sequence number always draws the same chance. So give every transmission a new number, across all
-flows, and don't let a sender choose it. A gateway never gives out its key, but code that holds one
-can try packets on a copy, so keep the gateway from outsiders too.
+flows, and don't let a sender choose it or call `offer` itself. A gateway never gives out its key
+and can't be copied, so code that only reads one can't try packets on it. To branch an experiment,
+replay its events into a second gateway with the same key.
 
 ## The algorithm
 On each arrival, with `length` packets already waiting:
@@ -99,8 +100,8 @@ can't predict drops isn't proved: it rests on SipHash and on the key staying sec
 - Drops are evenly spread, and differ from key to key.
 - `idle` is still accurate at 2^32 slots, where the proved bound has grown to a whole packet.
 - The gateway agrees with a plain model, through arrivals, departures and silences.
-- A user's program doesn't compile if it reads a gateway's key, prints or encodes a gateway, or sets
-  its fields (test/misuse.sh).
+- A user's program doesn't compile if it reads a gateway's key, copies, prints or encodes a gateway,
+  or sets its fields. A gateway has no calls but those above (test/misuse.sh).
 
 These are checked at run time, and panic: `idle` on a queue that isn't empty, a `Fraction` above 1
 or with a denominator of 0, and more than 2^56 admissions without a drop.

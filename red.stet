@@ -33,7 +33,8 @@ ConfigError is Shown {
 }
 
 // A first-in, first-out queue of packets of any type, with Random Early Detection at its entrance.
-pub type Gateway<Packet: Owned> {
+// It can't be copied, since offering a packet to a copy would tell whether it's going to fall.
+pub unique type Gateway<Packet: Owned> {
   pub readonly config: Config,
   key: SecretKey,
   packets: Deque<Packet>,
