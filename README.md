@@ -87,9 +87,11 @@ between the thresholds.
 - `idle` never raises the average, and changes nothing else. It leaves no more than its formula
   gives, and at most 2^-32 packets less for each slot. Just where it rounds is proved too.
 - No call changes a gateway's key or settings.
+- A gateway's calls never panic, apart from the cases at the end of this page, and `offer`,
+  `dequeue` and `idle` always come to an end. Running out of memory isn't covered.
 
-The gateway's proofs are checked for packets of Int, and the two about whole runs for Text and u64.
-They take SipHash-2-4 to be what Stet's standard library defines. They're about one version of the
+The gateway's proofs are checked for packets of Int, and those in proved.stet for Text or u64. They
+take SipHash-2-4 to be what Stet's standard library defines. They're about one version of the
 package, and don't cover the default settings, `to_float`, the demo or the benchmark. That outsiders
 can't predict drops isn't proved: it rests on SipHash and on the key staying secret.
 
@@ -104,4 +106,6 @@ can't predict drops isn't proved: it rests on SipHash and on the key staying sec
   or sets its fields. A gateway has no calls but those above (test/misuse.sh).
 
 These are checked at run time, and panic: `idle` on a queue that isn't empty, a `Fraction` above 1
-or with a denominator of 0, and more than 2^56 admissions without a drop.
+or with a denominator of 0, and more than 2^56 admissions without a drop. So do settings that
+`Gateway.new` refuses, if you pass them straight to `Config.drop_probability`, `Average.with_sample`
+or `Average.decayed`.

@@ -58,3 +58,18 @@ pub fn spares_light_traffic(config: Config, key: SecretKey, events: [Event]) -> 
 
   true
 }
+
+// Nothing that a user may do brings the gateway down or hangs it, however long the queue or the
+// silence. The one limit is the counter's, of 2^56 admissions without a drop.
+pub fn never_crashes(edit gateway: Gateway<u64>, event: Event) {
+  require gateway.since_drop < 1 << 56
+
+  claim never panics
+  claim terminates
+
+  match event {
+    :arrive(sequence) => _ = gateway.offer(sequence, sequence)
+    :leave => _ = gateway.dequeue()
+    :idle(slots) => if gateway.length() == 0 { gateway.idle(slots) }
+  }
+}

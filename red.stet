@@ -60,6 +60,8 @@ pub fn Gateway.new(config: Config, key: SecretKey) -> Gateway<Packet> fails Conf
       and result.since_drop == 0
   }
 
+  claim never panics
+
   if config.min_threshold > config.max_threshold { fail :thresholds_out_of_order }
   if config.weight.units == 0 { fail :zero_weight }
   Gateway { config, key, packets: Deque(), average: Average.whole(0), since_drop: 0 }
