@@ -100,7 +100,8 @@ can't predict drops isn't proved: it rests on SipHash and on the key staying sec
   implementation recorded, and are replayed in native, JavaScript and Wasm builds.
 - Chances match OpenSSL's SipHash, and the defaults are 1/50 and 1/500.
 - Drops are evenly spread, and differ from key to key.
-- `idle` is still accurate at 2^32 slots, where the proved bound has grown to a whole packet.
+- `idle` is off by no more than (64 + average) * 2^-32 packets, however long the silence. The proved
+  bound is looser for long ones, and reaches a whole packet at 2^32 slots.
 - The gateway agrees with a plain model, through arrivals, departures and silences.
 - A user's program doesn't compile if it reads a gateway's key, copies, prints or encodes a gateway,
   or sets its fields. A gateway has no calls but those above (test/misuse.sh).

@@ -75,6 +75,23 @@ test "decay follows one that's worked out in floats, for silences of every size"
   expect (Average.whole(1000).decayed(samples, weight).to_float() - expected).abs() < 1e-6
 }
 
+// The proved bound loosens as the silence grows, but the real error doesn't. Each of the 64 steps
+// loses a unit at most, and the squares lose under 2^-32 of the average between them.
+test "decay stays accurate for any average, weight and silence" (
+  average: Average,
+  rough_weight: u32,
+  stretch: u32,
+  any_samples: u64,
+) {
+  weight = Fraction { units: (u64(rough_weight) >> each(0, 8, 16, 24, 30, 32)) + 1 }
+
+  // Most silences leave nothing, so the first is kept within 32 / weight slots.
+  samples = each(u64(stretch) * 32 / weight.units, any_samples)
+  expected = F64(average.units) * (1.0 - weight.to_float()).pow(F64(samples))
+  error = F64(average.decayed(samples, weight).units) - expected
+  expect error.abs() <= 64.0 + F64(average.units) / 4_294_967_296.0
+}
+
 test "the longest silence clears the largest average" {
   expect Average.whole(u32.max_value()).decayed(u64.max_value(), Fraction { units: 1 }).units == 0
 }
