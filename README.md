@@ -99,6 +99,7 @@ can't predict drops isn't proved: it rests on SipHash and on the key staying sec
 - Runs replay from one version to the next. Three whole runs are pinned to decisions that a separate
   implementation recorded, and are replayed in native, JavaScript and Wasm builds.
 - Chances match OpenSSL's SipHash, and the defaults are 1/50 and 1/500.
+- `to_float` gives the nearest float.
 - Drops are evenly spread, and differ from key to key.
 - `idle` is off by no more than (64 + average) * 2^-32 packets, however long the silence. The proved
   bound is looser for long ones, and reaches a whole packet at 2^32 slots.

@@ -22,6 +22,16 @@ test "a fraction of more than 2^32 units panics" {
   expect tasks.isolated(() => Fraction { units }) fails tasks.StopReport { .. }
 }
 
+// Both parts are exact as floats, so their sum is the nearest float to the average.
+test "an average is plotted as the nearest float" (packets: u32, part: u32) {
+  average = Average { units: (u64(packets) << 32) | u64(part) }
+  expect average.to_float() == F64(packets) + F64(part) / 4_294_967_296.0
+}
+
+test "a probability is plotted exactly" (probability: Fraction) {
+  expect probability.to_float() * 4_294_967_296.0 == F64(probability.units)
+}
+
 test "a sample moves the average by its weight" {
   quarter = Fraction.ratio(1, 4)
   expect Average.whole(2).with_sample(8, quarter).to_float() == 3.5
