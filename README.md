@@ -51,7 +51,8 @@ On each arrival, with `length` packets already waiting:
     average     = (1 - weight) * average + weight * length
     base        = max_probability * (average - min_threshold) / (max_threshold - min_threshold)
     probability = 0 below min_threshold, 1 from max_threshold up,
-                  and otherwise base / (1 - since_drop * base), up to 1
+                  and between them base / (1 - since_drop * base),
+                  or 1 once (since_drop + 1) * base reaches 1
     chance      = the top 32 bits of SipHash-2-4(key, the sequence's 8 little-endian bytes) / 2^32
 
 The packet is dropped if `chance < probability`. Numbers have 32 bits after the point, which is why
@@ -93,7 +94,8 @@ between the thresholds.
 The gateway's proofs are checked for packets of Int, and those in proved.stet for Text or u64. They
 take SipHash-2-4 to be what Stet's standard library defines. They're about one version of the
 package, and don't cover the default settings, `to_float`, the demo or the benchmark. That outsiders
-can't predict drops isn't proved: it rests on SipHash and on the key staying secret.
+can't predict drops isn't proved: it rests on SipHash and on the key staying secret. The key can't
+hide a drop whose probability is 1, as the first one after a long calm spell usually is.
 
 ## What's only tested
 - Runs replay from one version to the next. Three whole runs are pinned to decisions that a separate
