@@ -6,6 +6,12 @@ import ./policy { Config }
 
 pub type SecretKey = [u8; 16]
 
+// A packet's state for Explicit Congestion Notification.
+pub type Ecn =
+  | plain
+  | capable  // Its sender understands marks.
+  | marked   // It's capable, and a gateway has marked it.
+
 pub type Verdict =
   | admitted
   | early_drop   // The average was between the thresholds, and the packet was unlucky.

@@ -18,6 +18,7 @@ pub type Fraction = fixed.Fraction
 pub type Average = fixed.Average
 pub type Config = policy.Config
 pub type SecretKey = decision.SecretKey
+pub type Ecn = decision.Ecn
 pub type Verdict = decision.Verdict
 pub type Decision = decision.Decision
 
@@ -37,7 +38,7 @@ ConfigError is Shown {
 pub unique type Gateway<Packet: Owned> {
   pub readonly config: Config,
   key: SecretKey,
-  packets: Deque<Packet>,
+  packets: Deque<(Packet, Ecn)>,
   pub readonly average: Average,
 
   // The number of packets admitted since the last drop, or since the start.
@@ -75,11 +76,16 @@ pub fn Gateway.length(self) -> u32 {
 }
 
 // Samples the queue's length into the average, and decides the packet's fate. Returns the decision,
-// and the packet itself unless it was admitted.
+// and the packet itself unless it joined the queue. `ecn` is the state that the packet arrives in.
 //
 // A sequence number always draws the same chance. So number every transmission afresh, across all
 // flows, or an unlucky packet will be just as unlucky each time it's sent again.
-pub fn Gateway.offer(edit self, sequence: u64, take packet: Packet) -> (Decision, Packet?) {
+pub fn Gateway.offer(
+  edit self,
+  sequence: u64,
+  take packet: Packet,
+  ecn: Ecn = :plain,
+) -> (Decision, Packet?) {
   spec verdict = result.0.verdict
 
   claim result.0 == decide(@config, @key, sequence, (old self).state())
@@ -94,7 +100,7 @@ pub fn Gateway.offer(edit self, sequence: u64, take packet: Packet) -> (Decision
   }
 
   claim if verdict == :admitted {
-    result.1 is none and identical(@waiting(), (old self).waiting() + [old packet])
+    result.1 is none and identical(@waiting(), (old self).waiting() + [(old packet, ecn)])
   } else {
     identical(result.1, some(old packet)) and identical(@waiting(), (old self).waiting())
   }
@@ -103,7 +109,7 @@ pub fn Gateway.offer(edit self, sequence: u64, take packet: Packet) -> (Decision
   @average = decided.average
   match decided.verdict {
     :admitted => {
-      @packets.push_back(packet)
+      @packets.push_back((packet, ecn))
       @since_drop += 1
       return (decided, none)
     }
@@ -114,12 +120,27 @@ pub fn Gateway.offer(edit self, sequence: u64, take packet: Packet) -> (Decision
   (decided, packet)
 }
 
-// Removes and returns the packet that has waited longest. Only arrivals sample the queue's length,
-// so this leaves the average alone.
+// Removes and returns the packet that has waited longest, whatever its ECN state.
 pub fn Gateway.dequeue(edit self) -> Packet? {
   claim (result is none) == ((old self).length() == 0)
   claim if result is some(packet) {
-    identical((old self).waiting(), [packet] + @waiting())
+    identical((old self).waiting(), [(packet, (old self).waiting()[0].1)] + @waiting())
+  } else {
+    @length() == 0
+  }
+
+  claim identical(self, Gateway { ..old self, packets: @packets })
+
+  (packet, _) = try @dequeue_with_ecn()
+  packet
+}
+
+// Removes and returns the packet that has waited longest, and the state to offer it in at the next
+// gateway. Only arrivals sample the queue's length, so this leaves the average alone.
+pub fn Gateway.dequeue_with_ecn(edit self) -> (Packet, Ecn)? {
+  claim (result is none) == ((old self).length() == 0)
+  claim if result is some(oldest) {
+    identical((old self).waiting(), [oldest] + @waiting())
   } else {
     @length() == 0
   }
@@ -141,8 +162,8 @@ pub fn Gateway.idle(edit self, slots: u64) {
   @average = @average.decayed(slots, @config.weight)
 }
 
-// The packets in the queue, oldest first.
-pub spec fn Gateway.waiting(self) -> [Packet] { @packets.items() }
+// The packets in the queue, oldest first, each with the state that it will leave in.
+pub spec fn Gateway.waiting(self) -> [(Packet, Ecn)] { @packets.items() }
 
 // Whether two gateways agree on all that a decision may depend on. Their packets may differ.
 pub spec fn Gateway.is_in_step_with(self, other: Gateway<Packet>) -> Bool {

@@ -26,6 +26,18 @@ test "packets leave in the order they came" {
   expect gateway.dequeue() is none
 }
 
+test "a packet leaves in the state it came in, and is plain unless the offer says otherwise" {
+  var gateway = Gateway<Text>.new(config, key)
+  ecn = each(Ecn.all)
+  _ = gateway.offer(1, "a", ecn)
+  _ = gateway.offer(2, "b", ecn)
+  _ = gateway.offer(3, "c")
+  expect gateway.dequeue_with_ecn() == ("a", ecn)
+  expect gateway.dequeue() == "b"
+  expect gateway.dequeue_with_ecn() == ("c", Ecn.plain)
+  expect gateway.dequeue_with_ecn() is none
+}
+
 test "a burst that fills the queue under a low average is handed back, and not dropped" {
   var gateway = Gateway<Int>.new(config, key)
   for n in 0..30 { expect gateway.offer(u64(n), n).0.verdict == :admitted }
@@ -74,5 +86,7 @@ unique type Buffer { bytes: List<u8> }
 test "a packet that can't be copied goes through" {
   var gateway = Gateway<Buffer>.new(config, key)
   _ = gateway.offer(1, Buffer { bytes: [7] })
+  _ = gateway.offer(2, Buffer { bytes: [8] }, :marked)
   expect gateway.dequeue() is some(buffer) and buffer.bytes == [7]
+  expect gateway.dequeue_with_ecn() is some((marked, :marked)) and marked.bytes == [8]
 }

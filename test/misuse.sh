@@ -18,8 +18,9 @@ pub unique type Gateway<Packet: Owned> {
   pub readonly since_drop: Size,
 pub fn Gateway.new(config: Config, key: SecretKey) -> Gateway<Packet> fails ConfigError
 pub fn Gateway.length(self) -> u32
-pub fn Gateway.offer(edit self, sequence: u64, take packet: Packet) -> (Decision, Packet?)
+pub fn Gateway.offer(edit self, sequence: u64, take packet: Packet, ecn: Ecn = :plain) -> (Decision, Packet?)
 pub fn Gateway.dequeue(edit self) -> Packet?
+pub fn Gateway.dequeue_with_ecn(edit self) -> (Packet, Ecn)?
 pub fn Gateway.idle(edit self, slots: u64) require @length() == 0
 pub data Decision { sequence: u64, verdict: Verdict, average: Average, probability: Fraction }
 INTERFACE
