@@ -1,4 +1,5 @@
-// Decides one packet's fate, from nothing but the key, its sequence number and the queue's state.
+// Decides one packet's fate, from nothing but the key, its sequence number, its ECN state and the
+// queue's state.
 
 import siphash
 import ./fixed { Average, Fraction }
@@ -17,6 +18,7 @@ pub type Verdict =
   | early_drop   // The average was between the thresholds, and the packet was unlucky.
   | forced_drop  // The average had reached the maximum threshold.
   | full         // The packet wasn't dropped, but the queue had no room for it.
+  | marked       // The packet was marked and queued, in place of an early drop.
 
 pub fn Verdict.is_drop(self) -> Bool {
   claim result == (self == :early_drop or self == :forced_drop)
@@ -30,13 +32,26 @@ pub data Decision { sequence: u64, verdict: Verdict, average: Average, probabili
 // The queue as an arriving packet finds it.
 pub data State { length: u32, average: Average, since_drop: Size }
 
-pub fn decide(config: Config, key: SecretKey, sequence: u64, state: State) -> Decision {
+pub fn decide(
+  config: Config,
+  key: SecretKey,
+  sequence: u64,
+  state: State,
+  ecn: Ecn = :plain,
+) -> Decision {
   require config.weight.units > 0, config.min_threshold <= config.max_threshold
+
+  spec is_unlucky = chance(key, sequence) < result.probability.units
 
   claim result.sequence == sequence
   claim result.average == state.average.with_sample(state.length, config.weight)
   claim result.probability == config.drop_probability(result.average, state.since_drop)
-  claim result.verdict.is_drop() == (chance(key, sequence) < result.probability.units)
+  claim (result.verdict.is_drop() or result.verdict == :marked) == is_unlucky
+  claim if is_unlucky and not config.has_reached_max(result.average) {
+    (result.verdict == :marked)
+      == (config.marking and ecn != :plain and state.length < config.capacity)
+  }
+
   claim (result.verdict == :forced_drop) == config.has_reached_max(result.average)
   claim if not result.verdict.is_drop() {
     (result.verdict == :full) == (state.length >= config.capacity)
@@ -51,7 +66,9 @@ pub fn decide(config: Config, key: SecretKey, sequence: u64, state: State) -> De
   verdict: Verdict = if average.units >= Average.whole(config.max_threshold).units {
     :forced_drop
   } else if probability.units > 0 and chance(key, sequence) < probability.units {
-    :early_drop
+    // A packet with no room can't carry a mark, so only a drop tells its sender of the congestion.
+    can_mark = config.marking and ecn != :plain and state.length < config.capacity
+    if can_mark { :marked } else { :early_drop }
   } else if state.length >= config.capacity {
     :full
   } else {

@@ -13,6 +13,9 @@ pub data Config {
 
   // How much each new sample of the queue's length counts in the average.
   weight: Fraction = Fraction.ratio(1, 500),
+
+  // Whether to mark a packet in place of an early drop, if its sender understands marks.
+  marking: Bool = false,
 }
 
 // Returns the probability of dropping a packet. Between the thresholds it's
@@ -70,7 +73,8 @@ pub spec fn exact_spread(base: Int, since_drop: Int) -> Int {
   base * (1 << 32) / ((1 << 32) - since_drop * base)
 }
 
-// A higher average, or more packets admitted since the last drop, never makes a drop less likely.
+// A higher average, or more packets admitted since the last drop or mark, never lowers the
+// probability.
 pub proof fn probability_never_falls(
   config: Config,
   lower: Average,

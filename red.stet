@@ -41,7 +41,7 @@ pub unique type Gateway<Packet: Owned> {
   packets: Deque<(Packet, Ecn)>,
   pub readonly average: Average,
 
-  // The number of packets admitted since the last drop, or since the start.
+  // The number of packets admitted since the last drop or `marked` verdict, or since the start.
   pub readonly since_drop: Size,
 }
   claim @config.min_threshold <= @config.max_threshold and @config.weight.units > 0
@@ -87,30 +87,38 @@ pub fn Gateway.offer(
   ecn: Ecn = :plain,
 ) -> (Decision, Packet?) {
   spec verdict = result.0.verdict
+  spec signals_congestion = verdict.is_drop() or verdict == :marked
 
-  claim result.0 == decide(@config, @key, sequence, (old self).state())
+  claim result.0 == decide(@config, @key, sequence, (old self).state(), ecn)
   claim @average == result.0.average and @config == old @config and @key == old @key
 
-  claim if @config.is_below_min(@average) { not verdict.is_drop() }
+  claim if @config.is_below_min(@average) { not signals_congestion }
   claim if @config.has_reached_max(@average) { verdict.is_drop() }
-  claim if verdict.is_drop() { @since_drop == 0 }
-  claim if not verdict.is_drop() { @since_drop == old @since_drop + Int(verdict == :admitted) }
+  claim if signals_congestion { @since_drop == 0 }
+  claim if not signals_congestion { @since_drop == old @since_drop + Int(verdict == :admitted) }
   claim if not verdict.is_drop() {
     (verdict == :full) == ((old self).length() == @config.capacity)
   }
 
   claim if verdict == :admitted {
     result.1 is none and identical(@waiting(), (old self).waiting() + [(old packet, ecn)])
+  } else if verdict == :marked {
+    result.1 is none and identical(@waiting(), (old self).waiting() + [(old packet, Ecn.marked)])
   } else {
     identical(result.1, some(old packet)) and identical(@waiting(), (old self).waiting())
   }
 
-  decided = decide(@config, @key, sequence, @state())
+  decided = decide(@config, @key, sequence, @state(), ecn)
   @average = decided.average
   match decided.verdict {
     :admitted => {
       @packets.push_back((packet, ecn))
       @since_drop += 1
+      return (decided, none)
+    }
+    :marked => {
+      @packets.push_back((packet, :marked))
+      @since_drop = 0
       return (decided, none)
     }
     :early_drop | :forced_drop => @since_drop = 0

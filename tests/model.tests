@@ -1,6 +1,6 @@
 // Compares the gateway with a plain version that shares none of its arithmetic.
 
-import red { Config, Fraction, Gateway, SecretKey, Verdict }
+import red { Config, Decision, Ecn, Fraction, Gateway, SecretKey, Verdict }
 import siphash
 
 const scale: i128 = 1 << 32
@@ -8,7 +8,7 @@ const scale: i128 = 1 << 32
 type Model {
   config: Config,
   key: SecretKey,
-  queue: List<u64> = [],
+  queue: List<(u64, Ecn)> = [],
   average: i128 = 0,
   since_drop: i128 = 0,
 }
@@ -33,25 +33,48 @@ fn Model.probability(self) -> i128 {
 }
 
 // Returns the verdict and the probability that was used.
-fn Model.arrive(edit self, sequence: u64) -> (Verdict, i128) {
+fn Model.arrive(edit self, sequence: u64, ecn: Ecn) -> (Verdict, i128) {
   @sample()
   probability = @probability()
   if i128(siphash.siphash(@key, sequence.le_bytes())) < probability * scale {
     @since_drop = 0
-    return (if @is_at_max() { :forced_drop } else { :early_drop }, probability)
+    if @is_at_max() { return (:forced_drop, probability) }
+    if not @config.marking or ecn == :plain { return (:early_drop, probability) }
+    if @queue.size == Int(@config.capacity) { return (:early_drop, probability) }
+    @queue.push((sequence, :marked))
+    return (:marked, probability)
   }
 
   if @queue.size == Int(@config.capacity) { return (:full, probability) }
-  @queue.push(sequence)
+  @queue.push((sequence, ecn))
   @since_drop += 1
   (:admitted, probability)
+}
+
+fn Model.leave(edit self) -> (u64, Ecn)? {
+  if @queue.is_empty() { none } else { @queue.remove(0) }
 }
 
 // The queues are short and the steps come in runs, so that a few steps cross both thresholds.
 type Few = u32 where it <= 12
 type Percent = u32 where it <= 100
 type Weight = Percent where it > 0
-type Step = arrive(first: u64, count: Few) | leave(count: Few) | idle(slots: u16)
+
+type Step =
+  | arrive(first: u64, count: Few)
+  | arrive_with_ecn(first: u64, count: Few, ecn: Ecn)
+  | leave(count: Few)
+  | leave_with_ecn(count: Few)
+  | idle(slots: u16)
+
+// Checks what an offer returned against the model's own arrival, and returns the verdict.
+fn Model.check(edit self, sequence: u64, ecn: Ecn, offered: (Decision, u64?)) -> Verdict {
+  (decided, refused) = offered
+  expect (decided.verdict, i128(decided.probability.units)) == @arrive(sequence, ecn)
+  expect decided.sequence == sequence and i128(decided.average.units) == @average
+  expect refused == if decided.verdict is :admitted | :marked { none } else { some(sequence) }
+  decided.verdict
+}
 
 fn compare(config: Config, key: SecretKey, steps: [Step]) -> Set<Verdict> {
   var gateway = Gateway<u64>.new(config, key), model = Model { config, key }, seen = Set<Verdict>()
@@ -59,15 +82,17 @@ fn compare(config: Config, key: SecretKey, steps: [Step]) -> Set<Verdict> {
     match step {
       :arrive(first, count) => for n in 0..count {
         sequence = first +% u64(n)
-        (decided, refused) = gateway.offer(sequence, sequence)
-        expect (decided.verdict, i128(decided.probability.units)) == model.arrive(sequence)
-        expect decided.sequence == sequence and i128(decided.average.units) == model.average
-        expect refused == if decided.verdict == :admitted { none } else { some(sequence) }
-        seen.add(decided.verdict)
+        seen.add(model.check(sequence, :plain, gateway.offer(sequence, sequence)))
+      }
+      :arrive_with_ecn(first, count, ecn) => for n in 0..count {
+        sequence = first +% u64(n)
+        seen.add(model.check(sequence, ecn, gateway.offer(sequence, sequence, ecn)))
       }
       :leave(count) => for _ in 0..count {
-        expected: u64? = if model.queue.is_empty() { none } else { model.queue.remove(0) }
-        expect gateway.dequeue() == expected
+        expect gateway.dequeue() == model.leave().map(oldest => oldest.0)
+      }
+      :leave_with_ecn(count) => for _ in 0..count {
+        expect gateway.dequeue_with_ecn() == model.leave()
       }
       :idle(slots) => if model.queue.is_empty() {
         gateway.idle(slots)
@@ -102,12 +127,13 @@ test "the gateway agrees with the model" (
     max_threshold: max(a, b),
     max_probability: Fraction.ratio(top, 100),
     weight: Fraction.ratio(weight, 100),
+    marking: each(false, true),
   }
 
   _ = compare(config, key, steps)
 }
 
-test "they agree through a long run at the default weight, which meets every verdict" {
+test "they agree through a long run at the default weight, which meets every verdict but a mark" {
   var steps = List<Step>()
   for round in 0..3000 {
     // The link is overloaded for 500 rounds, and then keeps up for 500.
@@ -116,7 +142,18 @@ test "they agree through a long run at the default weight, which meets every ver
   }
 
   seen = compare(Config { capacity: 30, min_threshold: 5, max_threshold: 15 }, [42; 16], steps)
-  expect seen == Set.of(Verdict.all)
+  expect seen == Set.of([Verdict.admitted, :early_drop, :forced_drop, :full])
+}
+
+test "they agree through a long run of mixed traffic, which meets every verdict" {
+  var steps = List<Step>()
+  for round in 0..3000 {
+    for n, ecn in Ecn.all { steps.push(:arrive_with_ecn(u64(round * 6 + n * 2), 2, ecn)) }
+    steps.push(:leave_with_ecn(if round / 500 % 2 == 0 { 3 } else { 7 }))
+  }
+
+  config = Config { capacity: 30, min_threshold: 5, max_threshold: 15, marking: true }
+  expect compare(config, [42; 16], steps) == Set.of(Verdict.all)
 }
 
 test "they agree on silences that leave part of a high average" {
