@@ -3,7 +3,7 @@
 // don't record the run again.
 
 import codec
-import red { Config, Fraction, Gateway, SecretKey }
+import red { Config, Ecn, Fraction, Gateway, SecretKey }
 import sha256
 
 const key: SecretKey = [
@@ -13,14 +13,24 @@ const key: SecretKey = [
 // Sequence numbers that are this far apart use all 64 bits.
 const wide_stride: u64 = 0x9e37_79b9_7f4a_7c15
 
+// The runs were recorded before there was marking. They have to replay with it off, whatever the
+// packets' states, and with it on while the packets are plain.
+const unmarked_runs: List<(Bool, Ecn)> = [
+  (false, :plain),
+  (false, :capable),
+  (false, :marked),
+  (true, :plain),
+]
+
 // Before each silence, `arrivals` packets come at three times the link's rate, and the queue
 // drains. Returns a row for each decision and each silence, with the numbers in their raw units.
 fn transcript(config: Config, stride: u64, arrivals: Int, silences: [u64]) -> Text {
-  var gateway = Gateway<Int>.new(config, key), sequence: u64 = 0
+  (marking, ecn) = each(unmarked_runs)
+  var gateway = Gateway<Int>.new(Config { ..config, marking }, key), sequence: u64 = 0
   var rows = "sequence,verdict,average,probability\n"
   for slots in silences {
     for n in 0..arrivals {
-      decided = gateway.offer(sequence, n).0
+      decided = gateway.offer(sequence, n, ecn).0
       rows.add("{decided.sequence},{decided.verdict.name},")
       rows.add("{decided.average.units},{decided.probability.units}\n")
       sequence = sequence +% stride
@@ -39,7 +49,7 @@ fn digest(rows: Str) -> Text { codec.hex(sha256.sha256(rows)) }
 
 const short_run: [u8] = embed "recorded/short.csv"
 
-test "a short run that meets every verdict replays, decision by decision" {
+test "a short run that meets every verdict but a mark replays, decision by decision" {
   config = Config {
     capacity: 6,
     min_threshold: 2,
