@@ -1,21 +1,21 @@
 // Eight senders share one link, and back off as TCP does when they lose a packet. Prints every
-// decision as CSV, for plotting. With no argument it draws a key and logs it. Pass that key to
-// replay the run.
+// decision as CSV, for plotting. Without a key it draws one and logs it. Pass that key to replay
+// the run. `--ecn N` turns marking on, and makes the first N senders capable.
 
 import codec
-import red { Config, Fraction, Gateway, SecretKey }
+import red { Config, Ecn, Fraction, Gateway, SecretKey }
 
 // Time is counted in slots, and the link sends one packet in each.
 const duration = 20_000
 
 // A sender spreads `window` packets over each round trip.
-type Sender { round_trip: Int, window: Int = 1, credit: Int = 0, has_lost: Bool = false }
+type Sender { round_trip: Int, window: Int = 1, credit: Int = 0, must_back_off: Bool = false }
 
 // Returns the number of packets to send in this slot.
 fn Sender.tick(edit self, slot: Int) -> Int {
   if slot % @round_trip == 0 {
-    @window = if @has_lost { max(@window / 2, 1) } else { @window + 1 }
-    @has_lost = false
+    @window = if @must_back_off { max(@window / 2, 1) } else { @window + 1 }
+    @must_back_off = false
   }
 
   @credit += @window
@@ -24,14 +24,15 @@ fn Sender.tick(edit self, slot: Int) -> Int {
   due
 }
 
-// Returns a header, and a row for each decision.
-fn simulate_link(key: SecretKey) -> List<Text> {
+// Returns a header, and a row for each decision. Marking is off if `capable_senders` is none.
+fn simulate_link(key: SecretKey, capable_senders: Int? = none) -> List<Text> {
   config = Config {
     capacity: 100,
     min_threshold: 10,
     max_threshold: 40,
     max_probability: Fraction.ratio(1, 10),
     weight: Fraction.ratio(1, 50),
+    marking: capable_senders is not none,
   }
 
   // Here a packet is just the number of its sender.
@@ -41,10 +42,11 @@ fn simulate_link(key: SecretKey) -> List<Text> {
   var sequence: u64 = 0
   for slot in 0..duration {
     for number, edit sender in senders {
+      ecn: Ecn = if capable_senders is some(count) and number < count { :capable } else { :plain }
       for _ in 0..sender.tick(slot) {
         length = gateway.length()
-        (decision, refused) = gateway.offer(sequence, number)
-        if refused is not none { sender.has_lost = true }
+        (decision, refused) = gateway.offer(sequence, number, ecn)
+        if refused is not none { sender.must_back_off = true }
         average = decision.average.to_float().to_fixed(4)
         probability = decision.probability.to_float().to_fixed(6)
         rows.push(
@@ -54,15 +56,18 @@ fn simulate_link(key: SecretKey) -> List<Text> {
       }
     }
 
-    if gateway.dequeue() is none { gateway.idle(1) }
+    match gateway.dequeue_with_ecn() {
+      some((number, ecn)) => if ecn == :marked { senders[number].must_back_off = true }
+      none => gateway.idle(1)
+    }
   }
 
   rows
 }
 
 // Returns the key that the arguments give, or a random one if there are no arguments.
-fn choose_key() -> SecretKey? {
-  bytes = match Env.args() {
+fn choose_key(arguments: [Setting]) -> SecretKey? {
+  bytes = match arguments {
     [] => Random.bytes(16)
     [hex] => try codec.from_hex(hex)
     else => return none
@@ -74,13 +79,24 @@ fn choose_key() -> SecretKey? {
   key
 }
 
+// Returns the key and the number of capable senders, or none if the arguments are wrong.
+fn read_arguments() -> (SecretKey, Int?)? {
+  arguments = Env.args()
+  ["--ecn", count, ..] = arguments else return (try choose_key(arguments), none)
+
+  // Only one digit will do, or a key such as 00…01 would pass for a count that was left out.
+  [digit] = count.bytes else return none
+  if digit is not '0'..='8' { return none }
+  (try choose_key(arguments[2..]), Int(digit - '0'))
+}
+
 fn main() -> u8 {
-  key = choose_key() else {
-    Log.line("usage: demo [KEY], where KEY is 32 hex digits")
+  (key, capable_senders) = read_arguments() else {
+    Log.line("usage: demo [--ecn N] [KEY], where N is from 0 to 8 and KEY is 32 hex digits")
     return 2
   }
 
   Log.line("key {codec.hex(key)}")
-  for row in simulate_link(key) { Console.print(row) }
+  for row in simulate_link(key, capable_senders) { Console.print(row) }
   0
 }

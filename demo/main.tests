@@ -1,3 +1,4 @@
+import sha256
 import system { FakeEnv, FakeLog, FakeStdout }
 
 data Run { code: u8, output: Text, log: List<Text> }
@@ -36,4 +37,68 @@ test "a key that isn't 32 hex digits is refused" {
 test "a second argument is refused" {
   refused = run(["000102030405060708090a0b0c0d0e0f", "more"])
   expect refused.code == 2 and refused.output == ""
+}
+
+const sample_key = "000102030405060708090a0b0c0d0e0f"
+
+// Counts the rows that have this verdict, for the senders from `first` to `last`.
+fn Run.count(self, verdict: Str, first: Int = 0, last: Int = 7) -> Int {
+  @output.lines().count(row => {
+    row.ends_with(",{verdict}")
+      and row.split(',').get(1)?.to_int() is some(n)
+      and first <= n <= last
+  })
+}
+
+fn Run.row_count(self) -> Int { @output.lines().size - 1 }
+
+test "with every sender capable, nothing is dropped" {
+  all = run(["--ecn", "8", sample_key])
+  expect all.code == 0
+  expect all.output.lines()[0] == "slot,sender,sequence,length,average,probability,verdict"
+  expect all.count("admitted") == 15_459 and all.count("marked") == 278
+  expect all.row_count() == 15_459 + 278
+}
+
+test "on mixed traffic, the capable senders get marks and the others get drops" {
+  half = run(["--ecn", "4", sample_key])
+  expect half.count("admitted") == 16_374
+  expect half.count("marked", 0, 3) == 156 and half.count("early_drop", 4, 7) == 89
+  expect half.row_count() == 16_374 + 156 + 89
+}
+
+// The digest is of what the demo printed before there was marking.
+test "with no capable sender, the run is the one without marking" {
+  plain = run(["--ecn", "0", sample_key])
+  expect plain == run([sample_key])
+  expect plain.count("admitted") == 17_616 and plain.count("early_drop") == 210
+  expect codec.hex(sha256.sha256(plain.output))
+    == "70218ef93c9a88c7634d55635021634a227f9b6dd03fbe53fad0161389d4e967"
+}
+
+test "with --ecn and no key it draws one, and logs one that replays the run" {
+  first = run(["--ecn", "3"])
+  expect first.code == 0 and first.count("marked") > 0
+  expect run(["--ecn", "3", first.log[0].trim_prefix("key ")]) == first
+}
+
+const bad_ecn_arguments: List<List<Text>> = [
+  ["--ecn"],
+  ["--ecn", "9"],
+  ["--ecn", "-1"],
+  ["--ecn", "x"],
+  ["--ecn", ""],
+  ["--ecn", "9", sample_key],
+  ["--ecn", sample_key],
+  ["--ecn", "00000000000000000000000000000001"],
+  ["--ecn", "4", "0001"],
+  ["--ecn", "4", sample_key, "more"],
+  ["--ecn", "4", "--ecn", "4"],
+  [sample_key, "--ecn", "4"],
+]
+
+test "a missing, bad or misplaced N gets the usage message" {
+  refused = run(each(bad_ecn_arguments))
+  expect refused.code == 2 and refused.output == ""
+  expect refused.log.size == 1 and refused.log[0].starts_with("usage: demo [--ecn N] [KEY]")
 }
