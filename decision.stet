@@ -78,6 +78,24 @@ pub fn decide(
   Decision { sequence, verdict, average, probability }
 }
 
+// Marking only ever spares a packet: it gets a plain one's decision, except that an early drop may
+// become a mark.
+pub proof fn marking_only_spares(
+  config: Config,
+  key: SecretKey,
+  sequence: u64,
+  state: State,
+  ecn: Ecn,
+) {
+  require config.weight.units > 0, config.min_threshold <= config.max_threshold
+
+  spec plain = decide(config, key, sequence, state, :plain)
+  spec actual = decide(config, key, sequence, state, ecn)
+
+  claim actual == plain
+    or (plain.verdict == :early_drop and actual == Decision { ..plain, verdict: :marked })
+}
+
 // Returns a packet's draw, from 0 to just under 1 in a Fraction's units. Any change to the hash, or
 // to the bytes that it's given, would stop recorded experiments from replaying.
 pub fn chance(key: SecretKey, sequence: u64) -> u32 {

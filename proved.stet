@@ -2,9 +2,9 @@
 
 must be proved
 
-import ./red { Config, Gateway, SecretKey }
+import ./red { Config, Ecn, Gateway, SecretKey }
 
-pub type Event = arrive(sequence: u64) | leave | idle(slots: u64)
+pub type Event = arrive(sequence: u64, ecn: Ecn) | leave | leave_with_ecn | idle(slots: u64)
 
 // Two runs with the same settings, key and events make the same decisions, whatever the packets
 // hold.
@@ -14,17 +14,21 @@ pub fn replays_exactly(config: Config, key: SecretKey, events: [(Event, Text, Te
 
   var first = Gateway<Text>.new(config, key), second = Gateway<Text>.new(config, key)
   for (event, packet, other_packet) in events {
-    invariant first.is_in_step_with(second)
+    invariant first.config == second.config and first.is_in_step_with(second)
 
     match event {
-      :arrive(sequence) => {
-        if first.offer(sequence, packet).0 != second.offer(sequence, other_packet).0 {
+      :arrive(sequence, ecn) => {
+        if first.offer(sequence, packet, ecn).0 != second.offer(sequence, other_packet, ecn).0 {
           return false
         }
       }
       :leave => {
         _ = first.dequeue()
         _ = second.dequeue()
+      }
+      :leave_with_ecn => {
+        _ = first.dequeue_with_ecn()
+        _ = second.dequeue_with_ecn()
       }
       :idle(slots) => if first.length() == 0 {
         first.idle(slots)
@@ -47,11 +51,12 @@ pub fn spares_light_traffic(config: Config, key: SecretKey, events: [Event]) -> 
     invariant gateway.average.units == 0 or config.is_below_min(gateway.average)
 
     match event {
-      :arrive(sequence) => {
+      :arrive(sequence, ecn) => {
         if gateway.length() >= min(config.min_threshold, config.capacity) { break }
-        if gateway.offer(sequence, sequence).0.verdict != :admitted { return false }
+        if gateway.offer(sequence, sequence, ecn).0.verdict != :admitted { return false }
       }
       :leave => _ = gateway.dequeue()
+      :leave_with_ecn => _ = gateway.dequeue_with_ecn()
       :idle(slots) => if gateway.length() == 0 { gateway.idle(slots) }
     }
   }
@@ -59,8 +64,75 @@ pub fn spares_light_traffic(config: Config, key: SecretKey, events: [Event]) -> 
   true
 }
 
+// A mark is never lost or invented: each packet leaves in its turn, marked if its verdict was
+// `marked`, and otherwise as it came. And no mark goes to a sender that wouldn't understand it.
+pub fn keeps_marks(config: Config, key: SecretKey, events: [Event]) -> Bool {
+  claim fails == (config.min_threshold > config.max_threshold or config.weight.units == 0)
+  claim if succeeds { result }
+
+  var gateway = Gateway<u64>.new(config, key), expected = Deque<(u64, Ecn)>()
+  for event in events {
+    invariant gateway.waiting() == expected.items()
+
+    match event {
+      :arrive(sequence, ecn) => match gateway.offer(sequence, sequence, ecn).0.verdict {
+        :admitted => expected.push_back((sequence, ecn))
+        :marked => {
+          if ecn == :plain { return false }
+          expected.push_back((sequence, :marked))
+        }
+        :early_drop | :forced_drop | :full => {}
+      }
+      :leave => if gateway.dequeue() != expected.pop_front().map(oldest => oldest.0) {
+        return false
+      }
+      :leave_with_ecn => if gateway.dequeue_with_ecn() != expected.pop_front() { return false }
+      :idle(slots) => if gateway.length() == 0 { gateway.idle(slots) }
+    }
+  }
+
+  true
+}
+
+// While marking is off or the packets are plain, a run makes the decisions of one that has marking
+// off and never mentions ECN.
+pub fn marking_is_opt_in(config: Config, key: SecretKey, events: [Event]) -> Bool {
+  claim fails == (config.min_threshold > config.max_threshold or config.weight.units == 0)
+  claim if succeeds { result }
+
+  var gateway = Gateway<u64>.new(config, key)
+  var plain = Gateway<u64>.new(Config { ..config, marking: false }, key)
+  for event in events {
+    invariant gateway.config == config and plain.config == Config { ..config, marking: false }
+    invariant gateway.is_in_step_with(plain)
+
+    match event {
+      :arrive(sequence, ecn) => {
+        if config.marking and ecn != :plain { break }
+        if gateway.offer(sequence, sequence, ecn).0 != plain.offer(sequence, sequence).0 {
+          return false
+        }
+      }
+      :leave => {
+        _ = gateway.dequeue()
+        _ = plain.dequeue()
+      }
+      :leave_with_ecn => {
+        _ = gateway.dequeue_with_ecn()
+        _ = plain.dequeue()
+      }
+      :idle(slots) => if gateway.length() == 0 {
+        gateway.idle(slots)
+        plain.idle(slots)
+      }
+    }
+  }
+
+  true
+}
+
 // Nothing that a user may do brings the gateway down or hangs it, however long the queue or the
-// silence. The one limit is the counter's, of 2^56 admissions without a drop.
+// silence. The one limit is the counter's, of 2^56 admissions without a drop or a mark.
 pub fn never_crashes(edit gateway: Gateway<u64>, event: Event) {
   require gateway.since_drop < 1 << 56
 
@@ -68,8 +140,9 @@ pub fn never_crashes(edit gateway: Gateway<u64>, event: Event) {
   claim terminates
 
   match event {
-    :arrive(sequence) => _ = gateway.offer(sequence, sequence)
+    :arrive(sequence, ecn) => _ = gateway.offer(sequence, sequence, ecn)
     :leave => _ = gateway.dequeue()
+    :leave_with_ecn => _ = gateway.dequeue_with_ecn()
     :idle(slots) => if gateway.length() == 0 { gateway.idle(slots) }
   }
 }

@@ -173,9 +173,10 @@ pub fn Gateway.idle(edit self, slots: u64) {
 // The packets in the queue, oldest first, each with the state that it will leave in.
 pub spec fn Gateway.waiting(self) -> [(Packet, Ecn)] { @packets.items() }
 
-// Whether two gateways agree on all that a decision may depend on. Their packets may differ.
+// Whether two gateways agree on all that a decision may depend on, apart from their settings. Their
+// packets may differ.
 pub spec fn Gateway.is_in_step_with(self, other: Gateway<Packet>) -> Bool {
-  @config == other.config and @key == other.key and @state() == other.state()
+  @key == other.key and @state() == other.state()
 }
 
 fn Gateway.state(self) -> State {
