@@ -39,4 +39,5 @@ None.
 - A threshold may be above the capacity, and then the average never reaches it. The capacity and
   `max_probability` may be 0.
 - The demo's `--ecn N` comes before any key. N is one digit, from 0 to 8, so that a key of decimal
-  digits is never taken for a missing N. A sender backs off when its marked packet leaves the gateway.
+  digits is never taken for a missing N. A sender backs off when its marked packet leaves the
+  gateway.

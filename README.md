@@ -1,7 +1,8 @@
 # red
 A Random Early Detection (RED) queue for simulated networks, as a Stet package. It drops packets
 early and gently as its average length grows. Each drop is decided by a keyed hash of the packet's
-sequence number, in integer arithmetic, so the same key and arrivals replay a run exactly.
+sequence number, in integer arithmetic, so the same key and arrivals replay a run exactly. It can
+also mark packets instead of dropping them (ECN).
 
 Add it to a project with `stet add PATH/TO/THIS/FOLDER net/red`, and then:
 
@@ -31,19 +32,83 @@ fn main() {
 | Call | What it does |
 |-|-|
 | `Gateway<T>.new(config, key)` | Makes an empty gateway. It fails if the thresholds are out of order or the weight is 0. |
-| `offer(sequence, packet)` | Returns a `Decision`, and the packet too unless it was admitted. |
-| `dequeue()` | Removes and returns the oldest packet, if there is one. |
+| `offer(sequence, packet)` | Offers a plain packet. Returns a `Decision`, and the packet too unless it joined the queue. |
+| `offer(sequence, packet, ecn)` | The same, for a packet in any `Ecn` state. |
+| `dequeue()` | Removes and returns the oldest packet, if there is one, whatever its state. |
+| `dequeue_with_ecn()` | The same, as a pair of the packet and the state that it leaves in. |
 | `idle(slots)` | Lets the average decay for the time it takes to send that many packets. The queue must be empty. |
 | `length()`, `average`, `since_drop`, `config` | Read the gateway's state. |
 
 A `Decision` has the `sequence`, the `average` and `probability` that were used, and a `verdict`:
-`admitted`, `early_drop`, `forced_drop` or `full`. **`full` isn't a drop.** The queue had no room,
-so the packet is yours to hold or discard. Count it as a loss if you discard it.
+`admitted`, `marked`, `early_drop`, `forced_drop` or `full`. **`full` isn't a drop.** The queue had
+no room, so the packet is yours to hold or discard. Count it as a loss if you discard it.
 
 A sequence number always draws the same chance. So give every transmission a new number, across all
 flows, and don't let a sender choose it or call `offer` itself. A gateway never gives out its key
 and can't be copied, so code that only reads one can't try packets on it. To branch an experiment,
 replay its events into a second gateway with the same key.
+
+## Marking instead of dropping
+With Explicit Congestion Notification, a gateway marks a packet and delivers it, and the sender
+backs off. A packet's `Ecn` state is `plain`, `capable` (its sender understands marks) or `marked`
+(capable, and marked by a gateway).
+
+Marking is off unless the `Config` says `marking: true`. With it on, a capable or marked packet that
+would have been an `early_drop` gets the verdict `marked`, which isn't a drop: the packet joins the
+queue, and leaves marked. If there's no room for it, it stays an `early_drop`. Every other verdict
+is the one that a plain packet would get, so from the maximum threshold up every packet is still
+dropped.
+
+On or off, a gateway passes on the marks that it's given. Here a congested gateway marks two
+packets, and a calm one that doesn't mark delivers them:
+
+```stet
+import net/red { Config, Fraction, Gateway, SecretKey }
+
+fn main() {
+  key: SecretKey = [0, 1, 2, 3, 4, 5, 6, 7, 8, 9, 10, 11, 12, 13, 14, 15]
+  congested = Config {
+    capacity: 10,
+    min_threshold: 2,
+    max_threshold: 6,
+    max_probability: Fraction.ratio(1, 2),
+    weight: Fraction.ratio(1, 1),
+    marking: true,
+  }
+
+  var first = Gateway<u64>.new(congested, key)
+  var second = Gateway<u64>.new(Config { capacity: 10, min_threshold: 8, max_threshold: 9 }, key)
+
+  // Each packet is just its sequence number.
+  for n in u64(1)..=7 {
+    (decision, _) = first.offer(n, n, :capable)
+    Console.print("{n} at the first gateway: {decision.verdict.name}")
+  }
+
+  while first.dequeue_with_ecn() is some((n, ecn)) { _ = second.offer(n, n, ecn) }
+  while second.dequeue_with_ecn() is some((n, ecn)) {
+    Console.print("{n} leaves the second {ecn.name}")
+  }
+}
+```
+```text
+1 at the first gateway: admitted
+2 at the first gateway: admitted
+3 at the first gateway: admitted
+4 at the first gateway: admitted
+5 at the first gateway: marked
+6 at the first gateway: marked
+7 at the first gateway: forced_drop
+1 leaves the second capable
+2 leaves the second capable
+3 leaves the second capable
+4 leaves the second capable
+5 leaves the second marked
+6 leaves the second marked
+```
+
+In a study, give each gateway of a chain its own key. Under one key, a sequence number draws the
+same chance at every hop.
 
 ## The algorithm
 On each arrival, with `length` packets already waiting:
@@ -55,17 +120,20 @@ On each arrival, with `length` packets already waiting:
                   or 1 once (since_drop + 1) * base reaches 1
     chance      = the top 32 bits of SipHash-2-4(key, the sequence's 8 little-endian bytes) / 2^32
 
-The packet is dropped if `chance < probability`. Numbers have 32 bits after the point, which is why
-the capacity and the thresholds are u32s. The average is rounded toward `length`, and the rest down.
+The packet is dropped, or gets the verdict `marked`, if `chance < probability`. Either returns
+`since_drop` to zero. Numbers have 32 bits after the point, which is why the capacity and the
+thresholds are u32s. The average is rounded toward `length`, and the rest down.
 `weight` is 1/500 and `max_probability` is 1/50 unless you set them, as in
 `weight: Fraction.ratio(1, 64)`. `idle(slots)` multiplies the average by `(1 - weight)^slots`.
 
 ## Demo and benchmark
 The demo runs eight TCP-like senders through one gateway, and prints each decision as CSV. Without a
-key, it draws one and logs it.
+key, it draws one and logs it. `--ecn N`, before any key, turns marking on and makes the first N
+senders capable, for N from 0 to 8. When a marked packet leaves, its sender backs off as for a loss.
 
     stet build demo/main.stet -o tmp/demo
     tmp/demo 000102030405060708090a0b0c0d0e0f > tmp/run.csv
+    tmp/demo --ecn 4 000102030405060708090a0b0c0d0e0f > tmp/mixed.csv
 
     stet build bench/main.stet -o tmp/bench
     tmp/bench
@@ -75,21 +143,32 @@ between the thresholds.
 
 ## What's proved
 - The average stays between zero and the capacity, and the queue never holds more than that.
-- No packet is dropped below the minimum threshold, and every packet is dropped at or above the
-  maximum.
+- No packet is dropped or newly marked below the minimum threshold, and every packet is dropped at
+  or above the maximum, whatever its state.
 - Each arrival's average, probability and chance follow the formulas above, rounding included, and
-  the packet is dropped exactly when its chance is below that probability.
+  the verdict is a drop or `marked` exactly when the chance is below that probability.
+- Such a packet is `marked` exactly when marking is on, the packet isn't plain, the queue has room
+  and the average is short of the maximum threshold.
+- A mark is never lost or invented. A packet leaves marked exactly when it came marked or got the
+  verdict `marked`, and otherwise leaves in the state it came in. A plain packet is never marked.
+- Marking only ever spares a packet. From the same queue state, key and sequence number, a capable
+  or marked packet gets a plain one's decision, except that `early_drop` may become `marked`.
+- A run with marking off, or with only plain packets, makes the decisions of a run that has marking
+  off and only plain packets. That those are the decisions of earlier versions is only tested.
 - A higher average or a higher `since_drop` never lowers the probability. Short of the maximum
-  threshold, the packet after a drop faces no more than `max_probability`.
-- `since_drop` returns to zero at every drop, and otherwise counts the packets admitted.
-- Two runs with the same settings, key and events make the same decisions, whatever the packets hold.
+  threshold, the packet after a drop or a `marked` verdict faces no more than `max_probability`.
+- `since_drop` returns to zero at every drop and every `marked` verdict, and otherwise counts the
+  packets admitted, including those that came marked.
+- Two runs with the same settings, key and events make the same decisions, whatever the packets
+  hold. A packet's `Ecn` state is part of its arrival.
 - While every packet has found room, and fewer than `min_threshold` waiting, all are admitted.
 - A packet is either handed back or queued, and queued packets leave in order.
 - `idle` never raises the average, and changes nothing else. It leaves no more than its formula
   gives, and at most 2^-32 packets less for each slot. Just where it rounds is proved too.
 - No call changes a gateway's key or settings.
 - A gateway's calls never panic, apart from the cases at the end of this page, and `offer`,
-  `dequeue` and `idle` always come to an end. Running out of memory isn't covered.
+  `dequeue`, `dequeue_with_ecn` and `idle` always come to an end. Running out of memory isn't
+  covered.
 
 The gateway's proofs are checked for packets of Int, and those in proved.stet for Text or u64. They
 take SipHash-2-4 to be what Stet's standard library defines. They're about one version of the
@@ -99,17 +178,22 @@ hide a drop whose probability is 1, as the first one after a long calm spell usu
 
 ## What's only tested
 - Runs replay from one version to the next. Three whole runs are pinned to decisions that a separate
-  implementation recorded, and are replayed in native, JavaScript and Wasm builds.
-- Chances match OpenSSL's SipHash, and the defaults are 1/50 and 1/500.
+  implementation recorded, and are replayed in native, JavaScript and Wasm builds. They're
+  replayed with marking off in each state, and with marking on for plain packets.
+- A mark passes along a chain of gateways. The proofs are about one gateway at a time, and
+  test/readme.sh runs the example above and compares what it prints.
+- The demo's senders back off at a mark, and its counts of each verdict are pinned for one key.
+- Chances match OpenSSL's SipHash. The defaults are 1/50 and 1/500, with marking off.
 - `to_float` gives the nearest float.
 - Drops are evenly spread, and differ from key to key.
 - `idle` is off by no more than (64 + average) * 2^-32 packets, however long the silence. The proved
   bound is looser for long ones, and reaches a whole packet at 2^32 slots.
-- The gateway agrees with a plain model, through arrivals, departures and silences.
+- The gateway agrees with a plain model, through arrivals in every state, departures and silences,
+  with marking on and off.
 - A user's program doesn't compile if it reads a gateway's key, copies, prints or encodes a gateway,
   or sets its fields. A gateway has no calls but those above (test/misuse.sh).
 
 These are checked at run time, and panic: `idle` on a queue that isn't empty, a `Fraction` above 1
-or with a denominator of 0, and more than 2^56 admissions without a drop. So do settings that
-`Gateway.new` refuses, if you pass them straight to `Config.drop_probability`, `Average.with_sample`
-or `Average.decayed`.
+or with a denominator of 0, and more than 2^56 admissions without a drop or a `marked` verdict. So
+do settings that `Gateway.new` refuses, if you pass them straight to `Config.drop_probability`,
+`Average.with_sample` or `Average.decayed`.

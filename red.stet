@@ -1,4 +1,4 @@
-// A gateway queue that drops packets early and gently, and whose runs replay exactly.
+// A gateway queue that drops or marks packets early and gently, and whose runs replay exactly.
 //
 //     config = Config { capacity: 30, min_threshold: 5, max_threshold: 15 }
 //     var gateway = Gateway<Text>.new(config, key)
