@@ -103,7 +103,6 @@ pub fn marking_is_opt_in(config: Config, key: SecretKey, events: [Event]) -> Boo
   var gateway = Gateway<u64>.new(config, key)
   var plain = Gateway<u64>.new(Config { ..config, marking: false }, key)
   for event in events {
-    invariant gateway.config == config and plain.config == Config { ..config, marking: false }
     invariant gateway.is_in_step_with(plain)
 
     match event {
