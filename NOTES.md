@@ -1,16 +1,22 @@
 # Notes
 
 ## Open questions about the spec
-None.
+- **What should a change do if its capacity is below the queue's length or the average?** Each number
+  may go down, and a change keeps the average and the waiting packets. But then the average would be
+  above the capacity, at once or as arrivals sample the overfull queue, and rule 1 forbids that. So
+  such a change is refused, and can be given again once both have fallen. The price is that a busy
+  buffer can't be cut below its load in one call. The alternative is to accept it, cut the average
+  down, and hand back the packets that don't fit, which would alter the run that's being studied.
 
 ## Rules that must always hold
-1. The average stays between zero and the queue's capacity.
+1. The average stays between zero and the queue's capacity, through every change of settings.
 2. No packet is dropped or newly marked while the average is below the minimum threshold.
 3. Every packet is dropped once the average reaches the maximum threshold, whatever its ECN state.
 4. Between the thresholds, a higher average or more packets admitted since the last drop or mark
    never make a drop or a mark less likely.
-5. The same key and the same arrivals give the same decisions: a decision depends only on the key,
-   the sequence number and the queue's state, and with marking on, whether the packet is plain.
+5. The same key and the same arrivals, with the same changes of settings at the same points, give
+   the same decisions: a decision depends only on the key, the sequence number, the queue's state
+   and the settings at the time, and with marking on, whether the packet is plain.
 6. The since-drop counter returns to zero after every drop, and after the verdict `marked`.
 7. No packet vanishes: it's handed back at once, or it leaves the queue in the order it came.
 8. A run that was recorded with one version replays on every later one. So the hash, the rounding
@@ -22,9 +28,15 @@ None.
     or marked packet gets a plain one's decision, except that `early_drop` may become `marked`.
 12. A run with marking off, or with only plain packets, makes exactly the decisions of a gateway
     that has no marking.
+13. A refused change of settings leaves the gateway exactly as it was.
+14. Giving a gateway the settings that it already has alters no later decision. Nothing but a change
+    alters its settings, and nothing alters its key.
+15. A change alters only the settings, and those govern every later arrival and silence. The
+    average, the since-drop counter and the waiting packets, in their order and states, all stay.
 
 ## Other rules
-- Every arrival is a sample for the average, whatever its verdict. A dequeue isn't one.
+- Every arrival is a sample for the average, whatever its verdict. A dequeue isn't one, and nor is
+  a change of settings.
 - `full` isn't a drop, and nor is `marked`.
 - A packet that meets a full queue is judged first, so it may be dropped. If its verdict is `full`,
   `since_drop` stays as it was, and offering it again is a new arrival.
@@ -38,6 +50,9 @@ None.
 - Equal thresholds give a step from never dropping to always dropping.
 - A threshold may be above the capacity, and then the average never reaches it. The capacity and
   `max_probability` may be 0.
+- A change is refused for whatever a new gateway would be, with the same reason. Failing that, it's
+  refused if its capacity is below the queue's length, or else below the average, by however little.
+  A capacity that equals either is accepted.
 - The demo's `--ecn N` comes before any key. N is one digit, from 0 to 8, so that a key of decimal
   digits is never taken for a missing N. A sender backs off when its marked packet leaves the
   gateway.
