@@ -33,6 +33,18 @@ ConfigError is Shown {
   }
 }
 
+// Why a running gateway can't take a smaller capacity yet.
+pub type CapacityError = below_length | below_average
+
+CapacityError is Shown {
+  fn text(self) -> Text {
+    match self {
+      :below_length => "capacity is below the number of packets that are waiting"
+      :below_average => "capacity is below the average queue length"
+    }
+  }
+}
+
 // A first-in, first-out queue of packets of any type, with Random Early Detection at its entrance.
 // It can't be copied, since offering a packet to a copy would tell whether it's going to fall.
 pub unique type Gateway<Packet: Owned> {
@@ -47,7 +59,8 @@ pub unique type Gateway<Packet: Owned> {
   claim @config.min_threshold <= @config.max_threshold and @config.weight.units > 0
   claim @packets.size <= @config.capacity
   claim 0 <= @average.units <= @config.capacity * (1 << 32)
-  claim every method { @config == old @config and @key == old @key }
+  claim every method { @key == old @key }
+  claim every method except [reconfigure] { @config == old @config }
 
 // Returns an empty gateway. Whoever knows the key can predict its drops, so draw it at random, and
 // keep it to replay the run.
@@ -63,9 +76,25 @@ pub fn Gateway.new(config: Config, key: SecretKey) -> Gateway<Packet> fails Conf
 
   claim never panics
 
+  check_config(config)
+  Gateway { config, key, packets: Deque(), average: Average.whole(0), since_drop: 0 }
+}
+
+// Replaces all of the settings, for every later arrival and silence, and changes nothing else. A
+// refusal leaves the gateway as it was.
+//
+// It refuses what `new` does, and also a capacity that's below the queue's length or the average.
+// Either would take the average above the capacity, so try again once they've fallen.
+pub fn Gateway.reconfigure(edit self, config: Config) fails ConfigError | CapacityError {
+  check_config(config)
+  if config.capacity < @length() { fail CapacityError.below_length }
+  if Average.whole(config.capacity).units < @average.units { fail CapacityError.below_average }
+  @config = config
+}
+
+fn check_config(config: Config) fails ConfigError {
   if config.min_threshold > config.max_threshold { fail :thresholds_out_of_order }
   if config.weight.units == 0 { fail :zero_weight }
-  Gateway { config, key, packets: Deque(), average: Average.whole(0), since_drop: 0 }
 }
 
 // Returns the number of packets that are waiting.

@@ -15,6 +15,9 @@ test "settings that make no sense are refused" {
 test "a refusal says which setting is wrong" {
   expect "{ConfigError.thresholds_out_of_order}" == "min_threshold is above max_threshold"
   expect "{ConfigError.zero_weight}" == "weight is 0, so the average would never move"
+  expect "{CapacityError.below_length}"
+    == "capacity is below the number of packets that are waiting"
+  expect "{CapacityError.below_average}" == "capacity is below the average queue length"
 }
 
 test "packets leave in the order they came" {
@@ -87,6 +90,7 @@ test "a packet that can't be copied goes through" {
   var gateway = Gateway<Buffer>.new(config, key)
   _ = gateway.offer(1, Buffer { bytes: [7] })
   _ = gateway.offer(2, Buffer { bytes: [8] }, :marked)
+  gateway.reconfigure(Config { ..config, capacity: 2 })
   expect gateway.dequeue() is some(buffer) and buffer.bytes == [7]
   expect gateway.dequeue_with_ecn() is some((marked, :marked)) and marked.bytes == [8]
 }

@@ -17,6 +17,7 @@ pub unique type Gateway<Packet: Owned> {
   pub readonly average: Average,
   pub readonly since_drop: Size,
 pub fn Gateway.new(config: Config, key: SecretKey) -> Gateway<Packet> fails ConfigError
+pub fn Gateway.reconfigure(edit self, config: Config) fails ConfigError | CapacityError
 pub fn Gateway.length(self) -> u32
 pub fn Gateway.offer(edit self, sequence: u64, take packet: Packet, ecn: Ecn = :plain) -> (Decision, Packet?)
 pub fn Gateway.dequeue(edit self) -> Packet?
