@@ -1,6 +1,8 @@
 // Compares the gateway with a plain version that shares none of its arithmetic.
 
-import red { Config, Decision, Ecn, Fraction, Gateway, SecretKey, Verdict }
+import red {
+  CapacityError, Config, ConfigError, Decision, Ecn, Fraction, Gateway, SecretKey, Verdict,
+}
 import siphash
 
 const scale: i128 = 1 << 32
@@ -55,6 +57,21 @@ fn Model.leave(edit self) -> (u64, Ecn)? {
   if @queue.is_empty() { none } else { @queue.remove(0) }
 }
 
+// Returns the reason, if the change is refused.
+fn Model.change(edit self, config: Config) -> Text? {
+  if config.min_threshold > config.max_threshold { return "{ConfigError.thresholds_out_of_order}" }
+  if config.weight.units == 0 { return "{ConfigError.zero_weight}" }
+  if @queue.size > Int(config.capacity) { return "{CapacityError.below_length}" }
+  if @average > i128(config.capacity) * scale { return "{CapacityError.below_average}" }
+  @config = config
+  none
+}
+
+fn refusal(edit gateway: Gateway<u64>, config: Config) -> Text? {
+  gateway.reconfigure(config) catch e { return "{e}" }
+  none
+}
+
 // The queues are short and the steps come in runs, so that a few steps cross both thresholds.
 type Few = u32 where it <= 12
 type Percent = u32 where it <= 100
@@ -66,6 +83,7 @@ type Step =
   | leave(count: Few)
   | leave_with_ecn(count: Few)
   | idle(slots: u16)
+  | change(capacity: Few, low: Few, high: Few, top: Percent, weight: Percent, marking: Bool)
 
 // Checks what an offer returned against the model's own arrival, and returns the verdict.
 fn Model.check(edit self, sequence: u64, ecn: Ecn, offered: (Decision, u64?)) -> Verdict {
@@ -102,8 +120,23 @@ fn compare(config: Config, key: SecretKey, steps: [Step]) -> Set<Verdict> {
         expect (i128(gateway.average.units) - model.average).abs() <= i128(slots)
         model.average = i128(gateway.average.units)
       }
+      :change(capacity, low, high, top, weight, marking) => {
+        next = Config {
+          capacity,
+          min_threshold: low,
+          max_threshold: high,
+          max_probability: Fraction.ratio(top, 100),
+          weight: Fraction.ratio(weight, 100),
+          marking,
+        }
+
+        expect refusal(edit gateway, next) == model.change(next)
+      }
     }
 
+    expect gateway.config == model.config
+    expect gateway.length() <= gateway.config.capacity
+    expect model.average <= i128(gateway.config.capacity) * scale
     expect Int(gateway.length()) == model.queue.size
     expect i128(gateway.average.units) == model.average
     expect i128(gateway.since_drop) == model.since_drop
@@ -153,6 +186,20 @@ test "they agree through a long run of mixed traffic, which meets every verdict"
   }
 
   config = Config { capacity: 30, min_threshold: 5, max_threshold: 15, marking: true }
+  expect compare(config, [42; 16], steps) == Set.of(Verdict.all)
+}
+
+test "they agree through a long run whose settings keep changing, which meets every verdict" {
+  var steps = List<Step>()
+  for round in u32(0)..3000 {
+    // The periods differ, so that each setting goes up and down under every load.
+    steps.push(:change(round % 13, round % 5, round % 11, round % 101, round % 37, round % 3 == 0))
+    steps.push(:arrive_with_ecn(u64(round * 4), 4, :capable))
+    steps.push(:leave_with_ecn(if round / 20 % 2 == 0 { 1 } else { 7 }))
+    steps.push(:idle(u16(round % 2)))
+  }
+
+  config = Config { capacity: 12, min_threshold: 2, max_threshold: 6 }
   expect compare(config, [42; 16], steps) == Set.of(Verdict.all)
 }
 
