@@ -2,9 +2,14 @@
 
 must be proved
 
-import ./red { Config, Ecn, Gateway, SecretKey }
+import ./red { Average, Config, Ecn, Gateway, SecretKey }
 
-pub type Event = arrive(sequence: u64, ecn: Ecn) | leave | leave_with_ecn | idle(slots: u64)
+pub type Event =
+  | arrive(sequence: u64, ecn: Ecn)
+  | leave
+  | leave_with_ecn
+  | idle(slots: u64)
+  | change(next: Config)
 
 // Two runs with the same settings, key and events make the same decisions, whatever the packets
 // hold.
@@ -34,6 +39,10 @@ pub fn replays_exactly(config: Config, key: SecretKey, events: [(Event, Text, Te
         first.idle(slots)
         second.idle(slots)
       }
+      :change(next) => {
+        first.reconfigure(next) catch _ {}
+        second.reconfigure(next) catch _ {}
+      }
     }
   }
 
@@ -41,23 +50,29 @@ pub fn replays_exactly(config: Config, key: SecretKey, events: [(Event, Text, Te
 }
 
 // Light traffic is never harmed: as long as every packet finds fewer than min_threshold packets
-// waiting, and some room, they're all admitted.
+// waiting, and some room, they're all admitted. That lasts until a change lowers min_threshold to
+// the average or below.
 pub fn spares_light_traffic(config: Config, key: SecretKey, events: [Event]) -> Bool {
   claim fails == (config.min_threshold > config.max_threshold or config.weight.units == 0)
   claim if succeeds { result }
 
   var gateway = Gateway<u64>.new(config, key)
   for event in events {
-    invariant gateway.average.units == 0 or config.is_below_min(gateway.average)
+    invariant gateway.average.units == 0 or gateway.config.is_below_min(gateway.average)
 
     match event {
       :arrive(sequence, ecn) => {
-        if gateway.length() >= min(config.min_threshold, config.capacity) { break }
+        if gateway.length() >= min(gateway.config.min_threshold, gateway.config.capacity) { break }
         if gateway.offer(sequence, sequence, ecn).0.verdict != :admitted { return false }
       }
       :leave => _ = gateway.dequeue()
       :leave_with_ecn => _ = gateway.dequeue_with_ecn()
       :idle(slots) => if gateway.length() == 0 { gateway.idle(slots) }
+      :change(next) => {
+        is_lower = next.min_threshold < gateway.config.min_threshold
+        gateway.reconfigure(next) catch _ { continue }
+        if is_lower and Average.whole(next.min_threshold).units <= gateway.average.units { break }
+      }
     }
   }
 
@@ -88,6 +103,7 @@ pub fn keeps_marks(config: Config, key: SecretKey, events: [Event]) -> Bool {
       }
       :leave_with_ecn => if gateway.dequeue_with_ecn() != expected.pop_front() { return false }
       :idle(slots) => if gateway.length() == 0 { gateway.idle(slots) }
+      :change(next) => gateway.reconfigure(next) catch _ {}
     }
   }
 
@@ -104,10 +120,11 @@ pub fn marking_is_opt_in(config: Config, key: SecretKey, events: [Event]) -> Boo
   var plain = Gateway<u64>.new(Config { ..config, marking: false }, key)
   for event in events {
     invariant gateway.is_in_step_with(plain)
+    invariant plain.config == Config { ..gateway.config, marking: false }
 
     match event {
       :arrive(sequence, ecn) => {
-        if config.marking and ecn != :plain { break }
+        if gateway.config.marking and ecn != :plain { break }
         if gateway.offer(sequence, sequence, ecn).0 != plain.offer(sequence, sequence).0 {
           return false
         }
@@ -123,6 +140,10 @@ pub fn marking_is_opt_in(config: Config, key: SecretKey, events: [Event]) -> Boo
       :idle(slots) => if gateway.length() == 0 {
         gateway.idle(slots)
         plain.idle(slots)
+      }
+      :change(next) => {
+        gateway.reconfigure(next) catch _ {}
+        plain.reconfigure(Config { ..next, marking: false }) catch _ {}
       }
     }
   }
@@ -143,5 +164,6 @@ pub fn never_crashes(edit gateway: Gateway<u64>, event: Event) {
     :leave => _ = gateway.dequeue()
     :leave_with_ecn => _ = gateway.dequeue_with_ecn()
     :idle(slots) => if gateway.length() == 0 { gateway.idle(slots) }
+    :change(next) => gateway.reconfigure(next) catch _ {}
   }
 }

@@ -66,6 +66,12 @@ pub unique type Gateway<Packet: Owned> {
 // keep it to replay the run.
 pub fn Gateway.new(config: Config, key: SecretKey) -> Gateway<Packet> fails ConfigError {
   claim fails == (config.min_threshold > config.max_threshold or config.weight.units == 0)
+  claim if config.min_threshold > config.max_threshold {
+    fails ConfigError.thresholds_out_of_order
+  } else if config.weight.units == 0 {
+    fails ConfigError.zero_weight
+  }
+
   claim if succeeds {
     result.config == config
       and result.key == key
@@ -86,6 +92,22 @@ pub fn Gateway.new(config: Config, key: SecretKey) -> Gateway<Packet> fails Conf
 // It refuses what `new` does, and also a capacity that's below the queue's length or the average.
 // Either would take the average above the capacity, so try again once they've fallen.
 pub fn Gateway.reconfigure(edit self, config: Config) fails ConfigError | CapacityError {
+  claim if config.min_threshold > config.max_threshold {
+    fails ConfigError.thresholds_out_of_order
+  } else if config.weight.units == 0 {
+    fails ConfigError.zero_weight
+  } else if config.capacity < (old self).length() {
+    fails CapacityError.below_length
+  } else if config.capacity * (1 << 32) < old @average.units {
+    fails CapacityError.below_average
+  } else {
+    succeeds
+  }
+
+  claim if succeeds { identical(self, Gateway { ..old self, config }) }
+  claim if fails { identical(self, old self) }
+  claim if config == old @config { succeeds and identical(self, old self) }
+
   check_config(config)
   if config.capacity < @length() { fail CapacityError.below_length }
   if Average.whole(config.capacity).units < @average.units { fail CapacityError.below_average }
