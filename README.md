@@ -2,7 +2,7 @@
 A Random Early Detection (RED) queue for simulated networks, as a Stet package. It drops packets
 early and gently as its average length grows. Each drop is decided by a keyed hash of the packet's
 sequence number, in integer arithmetic, so the same key and arrivals replay a run exactly. It can
-also mark packets instead of dropping them (ECN).
+also mark packets instead of dropping them (ECN), and take new settings in the middle of a run.
 
 Add it to a project with `stet add PATH/TO/THIS/FOLDER net/red`, and then:
 
@@ -37,6 +37,7 @@ fn main() {
 | `dequeue()` | Removes and returns the oldest packet, if there is one, whatever its state. |
 | `dequeue_with_ecn()` | The same, as a pair of the packet and the state that it leaves in. |
 | `idle(slots)` | Lets the average decay for the time it takes to send that many packets. The queue must be empty. |
+| `reconfigure(config)` | Replaces all of the settings, and carries on with the run. It fails as `new` does, or if the capacity is below the queue's length or the average. |
 | `length()`, `average`, `since_drop`, `config` | Read the gateway's state. |
 
 A `Decision` has the `sequence`, the `average` and `probability` that were used, and a `verdict`:
@@ -110,6 +111,39 @@ fn main() {
 In a study, give each gateway of a chain its own key. Under one key, a sequence number draws the
 same chance at every hop.
 
+## Changing the settings during a run
+`reconfigure(config)` gives a running gateway a whole new `Config`, which governs every later
+arrival and silence. The gateway keeps its key, its average, `since_drop` and its waiting packets.
+A change isn't an arrival, so it takes no sample and makes no decision. To replay a run, make the
+same changes at the same points.
+
+A refused change leaves the gateway as it was. Settings that `new` refuses fail with the same
+`ConfigError`. **The capacity can't go below the queue's length or the average,** since the average
+has to stay within it. That fails with a `CapacityError`, `below_length` or `below_average`, and you
+can try again once they've fallen. Only arrivals and `idle` move the average.
+
+```stet
+import net/red { Config, Gateway }
+
+fn main() {
+  config = Config { capacity: 30, min_threshold: 5, max_threshold: 15 }
+  var gateway = Gateway<u64>.new(config, [7; 16])
+  for n in u64(1)..=4 { _ = gateway.offer(n, n) }
+
+  // Start from the gateway's own settings, or those that you leave out go back to their defaults.
+  smaller = Config { ..gateway.config, capacity: 3 }
+  gateway.reconfigure(smaller) catch e { Console.print("refused: {e}") }
+
+  _ = gateway.dequeue()
+  gateway.reconfigure(smaller)
+  Console.print("{gateway.length()} waiting, in a queue for {gateway.config.capacity}")
+}
+```
+```text
+refused: capacity is below the number of packets that are waiting
+3 waiting, in a queue for 3
+```
+
 ## The algorithm
 On each arrival, with `length` packets already waiting:
 
@@ -142,6 +176,8 @@ On one x86-64 core, an offer and a dequeue take about 6 ns below the minimum thr
 between the thresholds.
 
 ## What's proved
+These hold through changes of settings too, and each speaks of the settings at the time.
+
 - The average stays between zero and the capacity, and the queue never holds more than that.
 - No packet is dropped or newly marked below the minimum threshold, and every packet is dropped at
   or above the maximum, whatever its state.
@@ -160,15 +196,22 @@ between the thresholds.
 - `since_drop` returns to zero at every drop and every `marked` verdict, and otherwise counts the
   packets admitted, including those that came marked.
 - Two runs with the same settings, key and events make the same decisions, whatever the packets
-  hold. A packet's `Ecn` state is part of its arrival.
-- While every packet has found room, and fewer than `min_threshold` waiting, all are admitted.
+  hold. A packet's `Ecn` state is part of its arrival, and a change of settings is an event.
+- While every packet has found room, and fewer than `min_threshold` waiting, all are admitted. That
+  lasts until a change lowers `min_threshold` to the average or below.
 - A packet is either handed back or queued, and queued packets leave in order.
 - `idle` never raises the average, and changes nothing else. It leaves no more than its formula
   gives, and at most 2^-32 packets less for each slot. Just where it rounds is proved too.
-- No call changes a gateway's key or settings.
+- An accepted change sets the settings to those given, and leaves the key, the average, `since_drop`
+  and the waiting packets, in their order and states, as they were.
+- A change is refused exactly when `new` would refuse its settings, and then for the same reason, or
+  when its capacity is below the queue's length or the average.
+- A refused change leaves the gateway exactly as it was. So does a change to the settings that it
+  already has, which is always accepted. Neither can alter a later decision.
+- No call changes a gateway's key, and none but `reconfigure` changes its settings.
 - A gateway's calls never panic, apart from the cases at the end of this page, and `offer`,
-  `dequeue`, `dequeue_with_ecn` and `idle` always come to an end. Running out of memory isn't
-  covered.
+  `dequeue`, `dequeue_with_ecn`, `idle` and `reconfigure` always come to an end. Running out of
+  memory isn't covered.
 
 The gateway's proofs are checked for packets of Int, and those in proved.stet for Text or u64. They
 take SipHash-2-4 to be what Stet's standard library defines. They're about one version of the
@@ -181,15 +224,17 @@ hide a drop whose probability is 1, as the first one after a long calm spell usu
   implementation recorded, and are replayed in native, JavaScript and Wasm builds. They're
   replayed with marking off in each state, and with marking on for plain packets.
 - A mark passes along a chain of gateways. The proofs are about one gateway at a time, and
-  test/readme.sh runs the example above and compares what it prints.
+  test/readme.sh runs the example of two gateways and compares what it prints.
 - The demo's senders back off at a mark, and its counts of each verdict are pinned for one key.
 - Chances match OpenSSL's SipHash. The defaults are 1/50 and 1/500, with marking off.
 - `to_float` gives the nearest float.
 - Drops are evenly spread, and differ from key to key.
 - `idle` is off by no more than (64 + average) * 2^-32 packets, however long the silence. The proved
   bound is looser for long ones, and reaches a whole packet at 2^32 slots.
-- The gateway agrees with a plain model, through arrivals in every state, departures and silences,
-  with marking on and off.
+- The gateway agrees with a plain model, through arrivals in every state, departures, silences and
+  changes of settings, with marking on and off.
+- Short runs that change each setting make the decisions that tests/reconfigure.tests spells out.
+  The wording of a refusal is only tested too.
 - A user's program doesn't compile if it reads a gateway's key, copies, prints or encodes a gateway,
   or sets its fields. A gateway has no calls but those above (test/misuse.sh).
 

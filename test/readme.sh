@@ -26,3 +26,7 @@ stet run main.stet > /dev/null
 block stet 2 > main.stet
 stet run main.stet > printed
 block text 1 | diff - printed >&2
+
+block stet 3 > main.stet
+stet run main.stet > printed
+block text 2 | diff - printed >&2
