@@ -176,48 +176,65 @@ On one x86-64 core, an offer and a dequeue take about 6 ns below the minimum thr
 between the thresholds.
 
 ## What's proved
-These hold through changes of settings too, and each speaks of the settings at the time.
+These hold through changes of settings too, and each speaks of the settings at the time. A drop is
+an `early_drop` or a `forced_drop`. A full queue hands packets back however low the average is.
 
-- The average stays between zero and the capacity, and the queue never holds more than that.
-- No packet is dropped or newly marked below the minimum threshold, and every packet is dropped at
-  or above the maximum, whatever its state.
+**Drops**
+- The average stays between zero and the capacity, and the queue never holds more than its capacity.
+- While the average is below the minimum threshold, no packet is dropped or newly marked. At or
+  above the maximum, every packet is dropped, whatever its `Ecn` state.
 - Each arrival's average, probability and chance follow the formulas above, rounding included, and
   the verdict is a drop or `marked` exactly when the chance is below that probability.
-- Such a packet is `marked` exactly when marking is on, the packet isn't plain, the queue has room
-  and the average is short of the maximum threshold.
-- A mark is never lost or invented. A packet leaves marked exactly when it came marked or got the
-  verdict `marked`, and otherwise leaves in the state it came in. A plain packet is never marked.
-- Marking only ever spares a packet. From the same queue state, key and sequence number, a capable
-  or marked packet gets a plain one's decision, except that `early_drop` may become `marked`.
-- A run with marking off, or with only plain packets, makes the decisions of a run that has marking
-  off and only plain packets. That those are the decisions of earlier versions is only tested.
-- A higher average or a higher `since_drop` never lowers the probability. Short of the maximum
-  threshold, the packet after a drop or a `marked` verdict faces no more than `max_probability`.
+- Under the same settings, a higher average or a higher `since_drop` never lowers the probability.
+- While the average is short of the maximum threshold, the packet after a drop or a `marked` verdict
+  faces no more than `max_probability`.
 - `since_drop` returns to zero at every drop and every `marked` verdict, and otherwise counts the
   packets admitted, including those that came marked.
-- Two runs with the same settings, key and events make the same decisions, whatever the packets
-  hold. A packet's `Ecn` state is part of its arrival, and a change of settings is an event.
-- While every packet has found room, and fewer than `min_threshold` waiting, all are admitted. That
-  lasts until a change lowers `min_threshold` to the average or below.
+- A new gateway admits every packet for as long as each one finds room, and fewer than
+  `min_threshold` waiting, unless a change lowers `min_threshold` to the average or below. After
+  congestion, even a packet that finds the queue empty may be dropped, until the average has fallen.
+
+**Runs**
+- Two runs with the same key and settings make the same decisions, whatever the packets hold, if
+  they have the same arrivals, departures, silences and changes in the same order. An arrival is a
+  sequence number and an `Ecn` state.
 - A packet is either handed back or queued, and queued packets leave in order.
-- `idle` never raises the average, and changes nothing else. It leaves no more than its formula
-  gives, and at most 2^-32 packets less for each slot. Just where it rounds is proved too.
-- An accepted change sets the settings to those given, and leaves the key, the average, `since_drop`
-  and the waiting packets, in their order and states, as they were.
-- A change is refused exactly when `new` would refuse its settings, and then for the same reason, or
-  when its capacity is below the queue's length or the average.
+- `idle` changes only the average, and never raises it. The result is rounded down from its formula
+  by at most 2^-32 packets for each slot, and the exact rounding is proved too.
+
+**Marking**
+- A packet whose chance is below the probability is `marked`, and not dropped, exactly when marking
+  is on, the packet isn't plain, the queue has room and the average is short of the maximum
+  threshold.
+- A packet leaves marked exactly when it came marked or got the verdict `marked`, and otherwise
+  leaves in the state it came in. A plain packet is never marked. Only `dequeue_with_ecn` gives you
+  that state, so a mark is lost if you take its packet out with `dequeue`.
+- Marking only ever spares a packet. From the same queue state, key and sequence number, a capable
+  or marked packet gets a plain one's decision, except that `early_drop` may become `marked`.
+- With marking off, the packets' states make no difference to any decision. With only plain packets,
+  turning marking on makes none. That earlier versions made the same decisions is only tested.
+
+**Changing the settings**
+- An accepted change sets the settings to those given. The average, `since_drop` and the waiting
+  packets, in their order and states, stay as they were.
+- A change is refused exactly when `new` would refuse its settings, or its capacity is below the
+  queue's length or the average. Where `new` would refuse it, the reason is the same.
 - A refused change leaves the gateway exactly as it was. So does a change to the settings that it
   already has, which is always accepted. Neither can alter a later decision.
 - No call changes a gateway's key, and none but `reconfigure` changes its settings.
+
+**Panics**
 - A gateway's calls never panic, apart from the cases at the end of this page, and `offer`,
   `dequeue`, `dequeue_with_ecn`, `idle` and `reconfigure` always come to an end. Running out of
   memory isn't covered.
 
-The gateway's proofs are checked for packets of Int, and those in proved.stet for Text or u64. They
-take SipHash-2-4 to be what Stet's standard library defines. They're about one version of the
-package, and don't cover the default settings, `to_float`, the demo or the benchmark. That outsiders
-can't predict drops isn't proved: it rests on SipHash and on the key staying secret. The key can't
-hide a drop whose probability is 1, as the first one after a long calm spell usually is.
+The proofs are about one version of the package, and are checked for packets of Int, Text or u64,
+though the gateway never looks inside a packet. They take SipHash-2-4 to be what Stet's standard
+library defines. They don't cover the default settings, `to_float`, the demo or the benchmark.
+
+That outsiders can't predict drops isn't proved: it rests on SipHash and on the key staying secret.
+The key can't hide a drop whose probability is 1, as the first one after a long calm spell usually
+is.
 
 ## What's only tested
 - Runs replay from one version to the next. Three whole runs are pinned to decisions that a separate
