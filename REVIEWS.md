@@ -43,3 +43,39 @@ study. The settings are capacity 30, thresholds 5 and 15, and the defaults.
 6. **`idle` is easy to get wrong.** Without it, after 5,000 arrivals on a stalled link and a drain,
    353 of the next 5,000 packets were dropped though each found the queue empty. With a packet
    waiting, even `idle(0)` panics.
+
+## 2027-01-07, at cbebfd5: no bug found
+
+This review looked where the one above didn't.
+
+### What was tried
+- Twelve types of packet, from an empty record to 9,000 bytes, with texts, lists and unique values,
+  in optimized and development builds. Through 300,000 events, each got an Int's decisions and came
+  back intact. A packet's cleanup ran just once, even when a panic ended the gateway.
+- 1,000 gateways on several cores against the same on one, a run at build time against one at run
+  time, eight tasks sending through one gateway while a ninth drained it, and a million gateways.
+- The spacing of drops, with numbers that count up, count down, step by 1,460 or 2^40, or hold a
+  flow's id, under three keys. Gaps were even, and eight flows in lockstep shared the drops evenly.
+- The whole demo against a Python simulation in floats, under 200 keys, with each `--ecn N` and with
+  none. All 3.4 million rows agreed.
+- `trace`, a panic's report and the spec functions, as ways to the key. None showed it.
+- A `Decision` and a `Config` through JSON and back, a caller that has `must be proved`, and
+  `stet release` in a fresh clone. The benchmark gave 6 and 30 ns, near the README's figures.
+
+### For the owner to decide
+The six gaps above still stand. These three also follow from what README.md says, so they aren't
+bugs, but each could skew a study without warning. The weight is 1, to hold the average steady.
+
+7. **Flows that each number their packets from 0 are treated unequally.** Eight identical flows took
+   turns to send 500,000 packets each, with thresholds 5 and 15, `max_probability` 1/8 and the queue
+   held at 10. One lost 45,470 and another 82,765, and the same two fared best and worst under all
+   three keys. Numbered across all flows, each lost about 59,000. This is gap 3 with honest senders.
+   README.md warns against it, but could show a cure: `(flow << 32) | number` was fair.
+8. **The drop rate can be nearly twice `max_probability`.** With thresholds 0 and 1,000 and the
+   queue held at 999, the default of 1/50 dropped 3.9% of a million packets, and 1/10 dropped 18.1%.
+   That's what the README's formula gives, and the proved limit is only for the packet after a drop.
+   But nothing says what rate to expect, and the name suggests a ceiling.
+9. **Two hops under one key mark no more than one hop does.** With marking on, thresholds 5 and 15,
+   `max_probability` 1/10 and both queues held at 10, 9.5% of a million packets left the second hop
+   marked, against 18.1% with two keys. README.md says to give each hop its own key, but its example
+   of a chain uses one key for both, and users copy examples.
