@@ -11,6 +11,9 @@ pub type Event =
   | idle(slots: u64)
   | change(next: Config)
 
+// Whether a link could have had this silence. It never lets a slot go by while a packet waits.
+fn is_possible_silence(slots: u64, length: u32) -> Bool { slots == 0 or length == 0 }
+
 // Two runs with the same settings, key and events make the same decisions, whatever the packets
 // hold.
 pub fn replays_exactly(config: Config, key: SecretKey, events: [(Event, Text, Text)]) -> Bool {
@@ -35,7 +38,7 @@ pub fn replays_exactly(config: Config, key: SecretKey, events: [(Event, Text, Te
         _ = first.dequeue_with_ecn()
         _ = second.dequeue_with_ecn()
       }
-      :idle(slots) => if first.length() == 0 {
+      :idle(slots) => if is_possible_silence(slots, first.length()) {
         first.idle(slots)
         second.idle(slots)
       }
@@ -67,7 +70,7 @@ pub fn spares_light_traffic(config: Config, key: SecretKey, events: [Event]) -> 
       }
       :leave => _ = gateway.dequeue()
       :leave_with_ecn => _ = gateway.dequeue_with_ecn()
-      :idle(slots) => if gateway.length() == 0 { gateway.idle(slots) }
+      :idle(slots) => if is_possible_silence(slots, gateway.length()) { gateway.idle(slots) }
       :change(next) => {
         is_lower = next.min_threshold < gateway.config.min_threshold
         gateway.reconfigure(next) catch _ { continue }
@@ -102,7 +105,7 @@ pub fn keeps_marks(config: Config, key: SecretKey, events: [Event]) -> Bool {
         return false
       }
       :leave_with_ecn => if gateway.dequeue_with_ecn() != expected.pop_front() { return false }
-      :idle(slots) => if gateway.length() == 0 { gateway.idle(slots) }
+      :idle(slots) => if is_possible_silence(slots, gateway.length()) { gateway.idle(slots) }
       :change(next) => gateway.reconfigure(next) catch _ {}
     }
   }
@@ -137,7 +140,7 @@ pub fn marking_is_opt_in(config: Config, key: SecretKey, events: [Event]) -> Boo
         _ = gateway.dequeue_with_ecn()
         _ = plain.dequeue()
       }
-      :idle(slots) => if gateway.length() == 0 {
+      :idle(slots) => if is_possible_silence(slots, gateway.length()) {
         gateway.idle(slots)
         plain.idle(slots)
       }
@@ -163,7 +166,15 @@ pub fn never_crashes(edit gateway: Gateway<u64>, event: Event) {
     :arrive(sequence, ecn) => _ = gateway.offer(sequence, sequence, ecn)
     :leave => _ = gateway.dequeue()
     :leave_with_ecn => _ = gateway.dequeue_with_ecn()
-    :idle(slots) => if gateway.length() == 0 { gateway.idle(slots) }
+    :idle(slots) => if is_possible_silence(slots, gateway.length()) { gateway.idle(slots) }
     :change(next) => gateway.reconfigure(next) catch _ {}
   }
+}
+
+// When no time has passed, saying so is harmless, whatever state the gateway is in.
+pub fn zero_slots_change_nothing(edit gateway: Gateway<u64>) {
+  claim never panics
+  claim identical(gateway, old gateway)
+
+  gateway.idle(0)
 }

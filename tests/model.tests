@@ -112,7 +112,7 @@ fn compare(config: Config, key: SecretKey, steps: [Step]) -> Set<Verdict> {
       :leave_with_ecn(count) => for _ in 0..count {
         expect gateway.dequeue_with_ecn() == model.leave()
       }
-      :idle(slots) => if model.queue.is_empty() {
+      :idle(slots) => if slots == 0 or model.queue.is_empty() {
         gateway.idle(slots)
         for _ in 0..slots { model.sample() }
 
