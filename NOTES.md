@@ -33,6 +33,7 @@
     alters its settings, and nothing alters its key.
 15. A change alters only the settings, and those govern every later arrival and silence. The
     average, the since-drop counter and the waiting packets, in their order and states, all stay.
+16. A silence of 0 slots never stops a run, and leaves the gateway exactly as it was, in any state.
 
 ## Other rules
 - Every arrival is a sample for the average, whatever its verdict. A dequeue isn't one, and nor is

@@ -36,7 +36,7 @@ fn main() {
 | `offer(sequence, packet, ecn)` | The same, for a packet in any `Ecn` state. |
 | `dequeue()` | Removes and returns the oldest packet, if there is one, whatever its state. |
 | `dequeue_with_ecn()` | The same, as a pair of the packet and the state that it leaves in. |
-| `idle(slots)` | Lets the average decay for the time it takes to send that many packets. The queue must be empty. |
+| `idle(slots)` | Lets the average decay for the time it takes to send that many packets. A silence of 0 slots is always accepted, and changes nothing. For a longer one, the queue must be empty. |
 | `reconfigure(config)` | Replaces all of the settings, and carries on with the run. It fails as `new` does, or if the capacity is below the queue's length or the average. |
 | `length()`, `average`, `since_drop`, `config` | Read the gateway's state. |
 
@@ -201,6 +201,7 @@ an `early_drop` or a `forced_drop`. A full queue hands packets back however low 
 - A packet is either handed back or queued, and queued packets leave in order.
 - `idle` changes only the average, and never raises it. The result is rounded down from its formula
   by at most 2^-32 packets for each slot, and the exact rounding is proved too.
+- A silence of 0 slots never panics, and leaves the gateway exactly as it was, whatever its state.
 
 **Marking**
 - A packet whose chance is below the probability is `marked`, and not dropped, exactly when marking
@@ -255,7 +256,7 @@ is.
 - A user's program doesn't compile if it reads a gateway's key, copies, prints or encodes a gateway,
   or sets its fields. A gateway has no calls but those above (test/misuse.sh).
 
-These are checked at run time, and panic: `idle` on a queue that isn't empty, a `Fraction` above 1
-or with a denominator of 0, and more than 2^56 admissions without a drop or a `marked` verdict. So
-do settings that `Gateway.new` refuses, if you pass them straight to `Config.drop_probability`,
-`Average.with_sample` or `Average.decayed`.
+These are checked at run time, and panic: `idle` for 1 slot or more while a packet waits, a
+`Fraction` above 1 or with a denominator of 0, and more than 2^56 admissions without a drop or a
+`marked` verdict. So do settings that `Gateway.new` refuses, if you pass them straight to
+`Config.drop_probability`, `Average.with_sample` or `Average.decayed`.

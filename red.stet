@@ -209,11 +209,13 @@ pub fn Gateway.dequeue_with_ecn(edit self) -> (Packet, Ecn)? {
   @packets.pop_front()
 }
 
-// Tells an empty gateway that its link stood idle for long enough to send `slots` packets, and
-// lowers the average as that many samples of an empty queue would. Without this, the first packets
-// after a silence are judged by the congestion that came before it.
+// Tells the gateway that its link stood idle for long enough to send `slots` packets, and lowers
+// the average as that many samples of an empty queue would. Without this, the first packets after a
+// silence are judged by the congestion that came before it.
+//
+// A link can't stand idle while a packet waits, so then `slots` has to be 0, which changes nothing.
 pub fn Gateway.idle(edit self, slots: u64) {
-  require @length() == 0
+  require slots == 0 or @length() == 0
 
   claim @average == (old @average).decayed(slots, @config.weight)
   claim identical(self, Gateway { ..old self, average: @average })

@@ -22,7 +22,7 @@ pub fn Gateway.length(self) -> u32
 pub fn Gateway.offer(edit self, sequence: u64, take packet: Packet, ecn: Ecn = :plain) -> (Decision, Packet?)
 pub fn Gateway.dequeue(edit self) -> Packet?
 pub fn Gateway.dequeue_with_ecn(edit self) -> (Packet, Ecn)?
-pub fn Gateway.idle(edit self, slots: u64) require @length() == 0
+pub fn Gateway.idle(edit self, slots: u64) require slots == 0 or @length() == 0
 pub data Decision { sequence: u64, verdict: Verdict, average: Average, probability: Fraction }
 INTERFACE
 stet doc red.stet | sed 's| *//.*||' | grep -E 'Gateway|^  pub |data Decision' |
