@@ -6,15 +6,6 @@ package=$PWD
 project=$(mktemp -d)
 trap 'rm -rf "$project"' EXIT
 
-# Takes a language and a number, and prints that block of the README, counting from 1.
-block() {
-  awk -v fence="\`\`\`$1" -v wanted="$2" '
-    $0 == "```" { inside = 0 }
-    inside { print }
-    $0 == fence && ++seen == wanted { inside = 1 }
-  ' "$package/README.md"
-}
-
 # Runs main.stet with each new gateway logging its key, and fails if two of them share one.
 check_keys() {
   sed -E 's/Gateway(<[^(]*>)\.new\(/logged_gateway\1(/g' main.stet > logged.stet
@@ -37,15 +28,19 @@ cd "$project"
 cp "$package/package.stet" .
 stet add "$package" net/red
 
-# The first example draws its own key, so what it prints varies.
-block stet 1 > main.stet
-stet run main.stet > /dev/null
+# Writes each example to N.example, and the text block that follows it to N.expected.
+awk '
+  $0 == "```" { file = "" }
+  file { print > file }
+  $0 == "```stet" { file = (++count) ".example" }
+  $0 == "```text" { file = count ".expected" }
+' "$package/README.md"
 
-block stet 2 > main.stet
-stet run main.stet > printed
-block text 1 | diff - printed >&2
-check_keys
+for example in *.example; do
+  cp "$example" main.stet
+  stet run main.stet > printed
 
-block stet 3 > main.stet
-stet run main.stet > printed
-block text 2 | diff - printed >&2
+  # The first example draws its own key, so what it prints varies.
+  if [ "$example" != 1.example ]; then diff "${example%.example}.expected" printed >&2; fi
+  check_keys
+done
