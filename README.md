@@ -67,7 +67,11 @@ packets, and a calm one that doesn't mark delivers them:
 import net/red { Config, Fraction, Gateway, SecretKey }
 
 fn main() {
-  key: SecretKey = [0, 1, 2, 3, 4, 5, 6, 7, 8, 9, 10, 11, 12, 13, 14, 15]
+  // Give each gateway its own key. Under one key, a sequence number draws the same chance at every
+  // hop, so two congested hops would pick the same packets, and too few would end up marked.
+  first_key: SecretKey = [0, 1, 2, 3, 4, 5, 6, 7, 8, 9, 10, 11, 12, 13, 14, 15]
+  second_key: SecretKey = [16, 17, 18, 19, 20, 21, 22, 23, 24, 25, 26, 27, 28, 29, 30, 31]
+
   congested = Config {
     capacity: 10,
     min_threshold: 2,
@@ -77,8 +81,9 @@ fn main() {
     marking: true,
   }
 
-  var first = Gateway<u64>.new(congested, key)
-  var second = Gateway<u64>.new(Config { capacity: 10, min_threshold: 8, max_threshold: 9 }, key)
+  calm = Config { capacity: 10, min_threshold: 8, max_threshold: 9 }
+  var first = Gateway<u64>.new(congested, first_key)
+  var second = Gateway<u64>.new(calm, second_key)
 
   // Each packet is just its sequence number.
   for n in u64(1)..=7 {
@@ -108,8 +113,8 @@ fn main() {
 6 leaves the second marked
 ```
 
-In a study, give each gateway of a chain its own key. Under one key, a sequence number draws the
-same chance at every hop.
+Nothing warns you of a shared key. Two hops that each mark 9.5% of packets mark about 18% between
+them with their own keys, but still only 9.5% with one.
 
 ## Changing the settings during a run
 `reconfigure(config)` gives a running gateway a whole new `Config`, which governs every later
@@ -246,7 +251,8 @@ is.
 - The demo's senders back off at a mark, and its counts of each verdict are pinned for one key.
 - Chances match OpenSSL's SipHash. The defaults are 1/50 and 1/500, with marking off.
 - `to_float` gives the nearest float.
-- Drops are evenly spread, and differ from key to key.
+- Drops are evenly spread, and differ from key to key. Two hops mark different packets with their
+  own keys, and the same ones with a shared key (tests/studies.tests).
 - `idle` is off by no more than (64 + average) * 2^-32 packets, however long the silence. The proved
   bound is looser for long ones, and reaches a whole packet at 2^32 slots.
 - The gateway agrees with a plain model, through arrivals in every state, departures, silences and

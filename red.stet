@@ -63,7 +63,8 @@ pub unique type Gateway<Packet: Owned> {
   claim every method except [reconfigure] { @config == old @config }
 
 // Returns an empty gateway. Whoever knows the key can predict its drops, so draw it at random, and
-// keep it to replay the run.
+// keep it to replay the run. Give each gateway of a network its own, or they'll all pick on the
+// same packets.
 pub fn Gateway.new(config: Config, key: SecretKey) -> Gateway<Packet> fails ConfigError {
   claim fails == (config.min_threshold > config.max_threshold or config.weight.units == 0)
   claim if config.min_threshold > config.max_threshold {

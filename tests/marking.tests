@@ -3,6 +3,7 @@
 import red { Config, Ecn, Fraction, Gateway, SecretKey, Verdict }
 
 const key: SecretKey = [0, 1, 2, 3, 4, 5, 6, 7, 8, 9, 10, 11, 12, 13, 14, 15]
+const second_key: SecretKey = [16, 17, 18, 19, 20, 21, 22, 23, 24, 25, 26, 27, 28, 29, 30, 31]
 
 const config = Config {
   capacity: 10,
@@ -106,7 +107,8 @@ test "an unlucky packet that takes the last place is marked" {
 
 test "a mark passes through a second gateway that doesn't mark" {
   var first = Gateway<u64>.new(config, key)
-  var second = Gateway<u64>.new(Config { capacity: 10, min_threshold: 8, max_threshold: 9 }, key)
+  calm = Config { capacity: 10, min_threshold: 8, max_threshold: 9 }
+  var second = Gateway<u64>.new(calm, second_key)
   _ = offer_all(edit first, [Ecn.capable; 8])
   for (packet, ecn) in drain(edit first) {
     expect second.offer(packet, packet, ecn).0.verdict == :admitted

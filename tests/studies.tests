@@ -1,0 +1,58 @@
+// Long runs that check what README.md tells a study to do, and what to expect.
+
+import red { Average, Config, Ecn, Fraction, Gateway, SecretKey, Verdict }
+
+const key_a: SecretKey = [0, 1, 2, 3, 4, 5, 6, 7, 8, 9, 10, 11, 12, 13, 14, 15]
+const key_b: SecretKey = [16, 17, 18, 19, 20, 21, 22, 23, 24, 25, 26, 27, 28, 29, 30, 31]
+
+const config = Config { capacity: 30, min_threshold: 5, max_threshold: 15 }
+
+// A gateway whose every arrival meets an average of exactly `length`.
+type Held { gateway: Gateway<u64>, length: u32 }
+
+fn Held.new(settings: Config, key: SecretKey, length: u32) -> Held {
+  var gateway = Gateway<u64>.new(Config { ..settings, weight: Fraction.ratio(1, 1) }, key)
+
+  // No test offers numbers as high as these.
+  var filler: u64 = 1 << 63
+  while gateway.length() < length {
+    _ = gateway.offer(filler, filler)
+    filler += 1
+  }
+
+  Held { gateway, length }
+}
+
+fn Held.offer(edit self, sequence: u64, ecn: Ecn = :plain) -> Verdict {
+  decided = @gateway.offer(sequence, sequence, ecn).0
+  expect decided.average == Average.whole(@length)
+  if @gateway.length() > @length { _ = @gateway.dequeue() }
+  decided.verdict
+}
+
+// Returns how many of 100,000 packets are marked by the first hop, by the second, and by either.
+fn marks_at_two_hops(first_key: SecretKey, second_key: SecretKey) -> (Int, Int, Int) {
+  marking = Config { ..config, max_probability: Fraction.ratio(1, 10), marking: true }
+  var first = Held(marking, first_key, 10), second = Held(marking, second_key, 10)
+  var by_first = 0, by_second = 0, by_either = 0
+  for n in u64(0)..100_000 {
+    first_marks = first.offer(n, :capable) == :marked
+    second_marks = second.offer(n, :capable) == :marked
+    by_first += Int(first_marks)
+    by_second += Int(second_marks)
+    by_either += Int(first_marks or second_marks)
+  }
+
+  (by_first, by_second, by_either)
+}
+
+test "two hops with their own keys mark nearly twice as many packets as one" {
+  (by_first, by_second, by_either) = marks_at_two_hops(key_a, key_b)
+  expect 9200 <= by_first <= 9800 and 9200 <= by_second <= 9800
+  expect 17_700 <= by_either <= 18_600
+}
+
+test "two hops with one key mark no more than one does" {
+  (by_first, by_second, by_either) = marks_at_two_hops(key_a, key_a)
+  expect 9200 <= by_either <= 9800 and by_first == by_either and by_second == by_either
+}
