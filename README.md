@@ -76,7 +76,7 @@ fn main() {
     capacity: 10,
     min_threshold: 2,
     max_threshold: 6,
-    max_probability: Fraction.ratio(1, 2),
+    max_probability: Fraction.ratio(1, 2),  // This isn't a ceiling: see "The algorithm".
     weight: Fraction.ratio(1, 1),
     marking: true,
   }
@@ -161,9 +161,15 @@ On each arrival, with `length` packets already waiting:
 
 The packet is dropped, or gets the verdict `marked`, if `chance < probability`. Either returns
 `since_drop` to zero. Numbers have 32 bits after the point, which is why the capacity and the
-thresholds are u32s. The average is rounded toward `length`, and the rest down.
+thresholds are u32s. The average is rounded toward `length`, and the rest down. `idle(slots)`
+multiplies the average by `(1 - weight)^slots`.
+
 `weight` is 1/500 and `max_probability` is 1/50 unless you set them, as in
-`weight: Fraction.ratio(1, 64)`. `idle(slots)` multiplies the average by `(1 - weight)^slots`.
+`weight: Fraction.ratio(1, 64)`. **`max_probability` isn't a ceiling on the drop rate.** It only
+limits `base`, and the probability grows from there with each packet that's admitted. At a steady
+average between the thresholds, with room in the queue, the share of packets that's dropped or newly
+marked is about `2 * base / (1 + base)`, which is nearly twice `base` when that's small. So just
+under the maximum threshold, 1/50 drops about 3.9% of packets.
 
 ## Demo and benchmark
 The demo runs eight TCP-like senders through one gateway, and prints each decision as CSV. Without a
@@ -253,6 +259,7 @@ is.
 - `to_float` gives the nearest float.
 - Drops are evenly spread, and differ from key to key. Two hops mark different packets with their
   own keys, and the same ones with a shared key (tests/studies.tests).
+- At a steady average, the share that's dropped or newly marked is about `2 * base / (1 + base)`.
 - `idle` is off by no more than (64 + average) * 2^-32 packets, however long the silence. The proved
   bound is looser for long ones, and reaches a whole packet at 2^32 slots.
 - The gateway agrees with a plain model, through arrivals in every state, departures, silences and

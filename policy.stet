@@ -8,7 +8,8 @@ pub data Config {
   min_threshold: u32,
   max_threshold: u32,
 
-  // What the base probability rises toward as the average nears max_threshold.
+  // What the base probability rises toward as the average nears max_threshold. It isn't a ceiling
+  // on the rate: at a steady average, about 2 * base / (1 + base) of packets are dropped or marked.
   max_probability: Fraction = Fraction.ratio(1, 50),
 
   // How much each new sample of the queue's length counts in the average.

@@ -56,3 +56,29 @@ test "two hops with one key mark no more than one does" {
   (by_first, by_second, by_either) = marks_at_two_hops(key_a, key_a)
   expect 9200 <= by_either <= 9800 and by_first == by_either and by_second == by_either
 }
+
+test "just under the maximum threshold, nearly twice max_probability is dropped" {
+  wide = Config {
+    capacity: 1000,
+    min_threshold: 0,
+    max_threshold: 1000,
+    max_probability: Fraction.ratio(1, 50),
+  }
+
+  var held = Held(wide, key_a, 999), drops = 0
+  for n in u64(0)..100_000 { drops += Int(held.offer(n).is_drop()) }
+  expect 3700 <= drops <= 4100
+}
+
+// The formula is exact only where 1 / base is whole. At a base of 0.9 it's 4% too high.
+test "all along the ramp, about 2 * base / (1 + base) of packets are dropped or marked" {
+  max_probability = Fraction.ratio(1, each(50, 10, 2, 1))
+  length = each(u32(7), 10, 14)
+  ecn = each(Ecn.plain, :capable)
+  var held = Held(Config { ..config, max_probability, marking: true }, key_a, length), signals = 0
+  for n in u64(0)..100_000 { signals += Int(held.offer(n, ecn) is :early_drop | :marked) }
+
+  base = max_probability.to_float() * F64(length - 5) / 10.0
+  expected = 100_000.0 * 2.0 * base / (1.0 + base)
+  expect (F64(signals) - expected).abs() <= 0.05 * expected
+}
