@@ -44,10 +44,51 @@ A `Decision` has the `sequence`, the `average` and `probability` that were used,
 `admitted`, `marked`, `early_drop`, `forced_drop` or `full`. **`full` isn't a drop.** The queue had
 no room, so the packet is yours to hold or discard. Count it as a loss if you discard it.
 
+A gateway never gives out its key and can't be copied, so code that only reads one can't try packets
+on it. To branch an experiment, replay its events into a second gateway with the same key.
+
+## Numbering packets
 A sequence number always draws the same chance. So give every transmission a new number, across all
-flows, and don't let a sender choose it or call `offer` itself. A gateway never gives out its key
-and can't be copied, so code that only reads one can't try packets on it. To branch an experiment,
-replay its events into a second gateway with the same key.
+flows, and don't let a sender choose it or call `offer` itself. **Repeated numbers skew the losses,
+without warning.** When eight identical flows took turns, and each numbered its own 20,000 packets
+from 0, one lost 1,854 and another 3,416, where each should lose about 2,350.
+
+One count for all flows is fair. To keep a count for each, so that adding a flow doesn't renumber
+the rest, use the flow's number times 2^32, plus that flow's count of transmissions, repeats
+included. That's fair too, for counts and flow numbers below 2^32.
+
+```stet
+import net/red { Config, Gateway }
+
+type Flow { number: u32, transmissions: u32 = 0 }
+
+// Call this for every transmission, even of a packet that was sent before.
+fn Flow.next_sequence(edit self) -> u64 {
+  sequence = u64(@number) * (1 << 32) + u64(@transmissions)
+  @transmissions += 1
+  sequence
+}
+
+fn main() {
+  config = Config { capacity: 30, min_threshold: 5, max_threshold: 15 }
+  var gateway = Gateway<Text>.new(config, [7; 16])
+  var flows = [Flow { number: 0 }, Flow { number: 1 }]
+
+  // Each flow sends a packet, and then repeats it.
+  for packet in ["hello", "hello"] {
+    for edit flow in flows {
+      (decision, _) = gateway.offer(flow.next_sequence(), packet)
+      Console.print("flow {flow.number} sends \"{packet}\" as {decision.sequence}")
+    }
+  }
+}
+```
+```text
+flow 0 sends "hello" as 0
+flow 1 sends "hello" as 4294967296
+flow 0 sends "hello" as 1
+flow 1 sends "hello" as 4294967297
+```
 
 ## Marking instead of dropping
 With Explicit Congestion Notification, a gateway marks a packet and delivers it, and the sender
@@ -260,6 +301,7 @@ is.
 - Drops are evenly spread, and differ from key to key. Two hops mark different packets with their
   own keys, and the same ones with a shared key (tests/studies.tests).
 - At a steady average, the share that's dropped or newly marked is about `2 * base / (1 + base)`.
+- Identical flows lose about equally when they're numbered in either of the ways above.
 - `idle` is off by no more than (64 + average) * 2^-32 packets, however long the silence. The proved
   bound is looser for long ones, and reaches a whole packet at 2^32 slots.
 - The gateway agrees with a plain model, through arrivals in every state, departures, silences and

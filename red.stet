@@ -131,7 +131,8 @@ pub fn Gateway.length(self) -> u32 {
 // and the packet itself unless it joined the queue. `ecn` is the state that the packet arrives in.
 //
 // A sequence number always draws the same chance. So number every transmission afresh, across all
-// flows, or an unlucky packet will be just as unlucky each time it's sent again.
+// flows, or an unlucky packet will be just as unlucky each time it's sent again, and flows that
+// share numbers will lose unequally. `flow * 2^32 + transmissions` is fair, with each below 2^32.
 pub fn Gateway.offer(
   edit self,
   sequence: u64,

@@ -82,3 +82,32 @@ test "all along the ramp, about 2 * base / (1 + base) of packets are dropped or 
   expected = 100_000.0 * 2.0 * base / (1.0 + base)
   expect (F64(signals) - expected).abs() <= 0.05 * expected
 }
+
+// Eight flows take turns to send 20,000 packets each. Returns how many each one loses. `number`
+// gives a sequence number for a flow and its count of transmissions.
+fn losses_by_flow(key: SecretKey, number: fn(u64, u64) -> u64) -> [Int; 8] {
+  var held = Held(Config { ..config, max_probability: Fraction.ratio(1, 8) }, key, 10)
+  var losses = [0; 8]
+  for count in u64(0)..20_000 {
+    for flow, edit lost in losses { lost += Int(held.offer(number(u64(flow), count)).is_drop()) }
+  }
+
+  losses
+}
+
+test "identical flows lose equally, with a count for each flow or one for all" {
+  key = each(key_a, key_b)
+  is_per_flow = each(true, false)
+  losses = losses_by_flow(key, (flow, count) => if is_per_flow {
+    flow * (1 << 32) + count
+  } else {
+    count * 8 + flow
+  })
+
+  expect losses.all(lost => 2150 <= lost <= 2550)
+}
+
+test "identical flows that each number their packets from 0 lose unequally" {
+  losses = losses_by_flow(key_a, (_, count) => count)
+  expect losses.min() == 1854 and losses.max() == 3416
+}
