@@ -1,12 +1,7 @@
 # Notes
 
 ## Open questions about the spec
-- **What should a change do if its capacity is below the queue's length or the average?** Each number
-  may go down, and a change keeps the average and the waiting packets. But then the average would be
-  above the capacity, at once or as arrivals sample the overfull queue, and rule 1 forbids that. So
-  such a change is refused, and can be given again once both have fallen. The price is that a busy
-  buffer can't be cut below its load in one call. The alternative is to accept it, cut the average
-  down, and hand back the packets that don't fit, which would alter the run that's being studied.
+None.
 
 ## Rules that must always hold
 1. The average stays between zero and the queue's capacity, through every change of settings.
@@ -34,6 +29,8 @@
 15. A change alters only the settings, and those govern every later arrival and silence. The
     average, the since-drop counter and the waiting packets, in their order and states, all stay.
 16. A silence of 0 slots never stops a run, and leaves the gateway exactly as it was, in any state.
+17. A change whose capacity is below the queue's length or the average, by however little, is
+    refused, even if overload holds it off for ever. Neither is ever cut down to fit.
 
 ## Other rules
 - Every arrival is a sample for the average, whatever its verdict. A dequeue isn't one, and nor is
@@ -51,9 +48,9 @@
 - Equal thresholds give a step from never dropping to always dropping.
 - A threshold may be above the capacity, and then the average never reaches it. The capacity and
   `max_probability` may be 0.
-- A change is refused for whatever a new gateway would be, with the same reason. Failing that, it's
-  refused if its capacity is below the queue's length, or else below the average, by however little.
-  A capacity that equals either is accepted.
+- A change is refused for whatever a new gateway would be, with the same reason. Failing that, the
+  reason is `below_length` if that applies, and otherwise `below_average`. A capacity that equals
+  the length or the average isn't below it.
 - The demo's `--ecn N` comes before any key. N is one digit, from 0 to 8, so that a key of decimal
   digits is never taken for a missing N. A sender backs off when its marked packet leaves the
   gateway.

@@ -165,8 +165,9 @@ same changes at the same points.
 
 A refused change leaves the gateway as it was. Settings that `new` refuses fail with the same
 `ConfigError`. **The capacity can't go below the queue's length or the average,** since the average
-has to stay within it. That fails with a `CapacityError`, `below_length` or `below_average`, and you
-can try again once they've fallen. Only arrivals and `idle` move the average.
+has to stay within it. That fails with a `CapacityError`, `below_length` or `below_average`. Only
+arrivals and `idle` move the average. You can try again once the load has eased, and the next section
+says what to do if it doesn't.
 
 ```stet
 import net/red { Config, Gateway }
@@ -188,6 +189,47 @@ fn main() {
 ```text
 refused: capacity is below the number of packets that are waiting
 3 waiting, in a queue for 3
+```
+
+### Cutting the capacity under overload
+**Steady overload can hold off a cut for ever,** since the length and the average may never fall
+far enough. So first lower the thresholds until the maximum is well under the new capacity, and then
+try the cut after each arrival. That works while the link is sending. On a stalled link, the queue
+never gets shorter.
+
+**The price is that every arrival is dropped until the average is below the new maximum threshold,**
+which may be well after the cut is accepted.
+
+```stet
+import net/red { CapacityError, Config, Gateway, SecretKey }
+
+// Two packets arrive for each one that the link sends. Returns whether this one was dropped.
+fn overload(edit gateway: Gateway<u64>, n: u64) -> Bool {
+  (decision, _) = gateway.offer(n, n)
+  if n % 2 == 0 { _ = gateway.dequeue() }
+  decision.verdict.is_drop()
+}
+
+fn main() {
+  key: SecretKey = [0, 1, 2, 3, 4, 5, 6, 7, 8, 9, 10, 11, 12, 13, 14, 15]
+  var gateway = Gateway<u64>.new(Config { capacity: 30, min_threshold: 5, max_threshold: 15 }, key)
+  for n in u64(1)..=5000 { _ = overload(edit gateway, n) }
+
+  gateway.reconfigure(Config { ..gateway.config, min_threshold: 2, max_threshold: 5 })
+
+  // Each try keeps the lower thresholds.
+  smaller = Config { ..gateway.config, capacity: 10 }
+  var drops = 0
+  for n in u64(5001)..=20_000 {
+    if overload(edit gateway, n) { drops += 1 }
+    gateway.reconfigure(smaller) catch CapacityError(_) { continue }
+    Console.print("cut to {gateway.config.capacity} after packet {n}, with {drops} dropped so far")
+    break
+  }
+}
+```
+```text
+cut to 10 after packet 5219, with 219 dropped so far
 ```
 
 ## The algorithm
@@ -308,6 +350,7 @@ is.
   changes of settings, with marking on and off.
 - Short runs that change each setting make the decisions that tests/reconfigure.tests spells out.
   The wording of a refusal is only tested too.
+- Steady overload holds off a cut in capacity, and lowering the thresholds first lets it through.
 - A user's program doesn't compile if it reads a gateway's key, copies, prints or encodes a gateway,
   or sets its fields. A gateway has no calls but those above (test/misuse.sh).
 

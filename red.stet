@@ -91,7 +91,10 @@ pub fn Gateway.new(config: Config, key: SecretKey) -> Gateway<Packet> fails Conf
 // refusal leaves the gateway as it was.
 //
 // It refuses what `new` does, and also a capacity that's below the queue's length or the average.
-// Either would take the average above the capacity, so try again once they've fallen.
+// Either would take the average above the capacity. Under steady overload they may never fall, so
+// first lower max_threshold to well under the new capacity, and then try after each arrival. That
+// works while the link is sending, but drops every arrival until the average is below the
+// threshold.
 pub fn Gateway.reconfigure(edit self, config: Config) fails ConfigError | CapacityError {
   claim if config.min_threshold > config.max_threshold {
     fails ConfigError.thresholds_out_of_order

@@ -1,6 +1,6 @@
 // Long runs that check what README.md tells a study to do, and what to expect.
 
-import red { Average, Config, Ecn, Fraction, Gateway, SecretKey, Verdict }
+import red { Average, CapacityError, Config, Ecn, Fraction, Gateway, SecretKey, Verdict }
 
 const key_a: SecretKey = [0, 1, 2, 3, 4, 5, 6, 7, 8, 9, 10, 11, 12, 13, 14, 15]
 const key_b: SecretKey = [16, 17, 18, 19, 20, 21, 22, 23, 24, 25, 26, 27, 28, 29, 30, 31]
@@ -110,4 +110,70 @@ test "identical flows lose equally, with a count for each flow or one for all" {
 test "identical flows that each number their packets from 0 lose unequally" {
   losses = losses_by_flow(key_a, (_, count) => count)
   expect losses.min() == 1854 and losses.max() == 3416
+}
+
+// Offers packet `n`, on a link that sends one packet for every `load` that arrive.
+fn overload(edit gateway: Gateway<u64>, n: u64, load: u64 = 2) -> Verdict {
+  verdict = gateway.offer(n, n).0.verdict
+  if n % load == 0 { _ = gateway.dequeue() }
+  verdict
+}
+
+// Returns a gateway that has been offered packets 1 to 5,000.
+fn overloaded(settings: Config, key: SecretKey, load: u64 = 2) -> Gateway<u64> {
+  var gateway = Gateway<u64>.new(settings, key)
+  for n in u64(1)..=5000 { _ = overload(edit gateway, n, load) }
+  gateway
+}
+
+// Returns whether the cut was accepted.
+fn try_cut(edit gateway: Gateway<u64>, capacity: u32) -> Bool {
+  gateway.reconfigure(Config { ..gateway.config, capacity }) catch CapacityError(_) { return false }
+  true
+}
+
+test "steady overload holds off a cut in capacity" {
+  var gateway = overloaded(config, key_a)
+  for n in u64(5001)..=20_000 {
+    _ = overload(edit gateway, n)
+    expect not try_cut(edit gateway, 10)
+  }
+}
+
+test "lower thresholds let the cut through, at the price of every arrival" {
+  var gateway = overloaded(config, key_a)
+  gateway.reconfigure(Config { ..config, min_threshold: 2, max_threshold: 5 })
+  for n in u64(5001)..=5219 {
+    expect overload(edit gateway, n) == :forced_drop
+    expect try_cut(edit gateway, 10) == (n == 5219)
+  }
+
+  expect gateway.config == Config { capacity: 10, min_threshold: 2, max_threshold: 5 }
+  expect gateway.length() == 0 and gateway.average.to_float().to_fixed(2) == "9.99"
+
+  // The average is still above the new maximum threshold.
+  expect overload(edit gateway, 5220) == :forced_drop
+}
+
+type Few = u32 where it <= 14
+type Load = u64 where 1 <= it <= 10
+type Samples = u32 where 1 <= it <= 500
+
+test "lower thresholds let a cut through, whatever the load and the weight" (
+  key: SecretKey,
+  load: Load,
+  samples: Samples,
+  a: Few,
+  b: Few,
+  c: Few,
+) {
+  [low, high, capacity] = [a, b, c].sorted() else panic("three numbers were sorted")
+  var gateway = overloaded(Config { ..config, weight: Fraction.ratio(1, samples) }, key, load)
+  gateway.reconfigure(Config { ..gateway.config, min_threshold: low, max_threshold: high })
+  for n in u64(5001)..=20_000 {
+    _ = overload(edit gateway, n, load)
+    if try_cut(edit gateway, capacity) { break }
+  }
+
+  expect gateway.config.capacity == capacity
 }
