@@ -1,4 +1,6 @@
 # Reviews
+Each review describes the commit that it names. The owner has since decided gaps 1 to 9: `idle(0)`
+no longer panics, and the rest stay, as README.md and NOTES.md describe them.
 
 ## 2027-01-07, at 1336699: no bug found
 
