@@ -166,8 +166,8 @@ same changes at the same points.
 A refused change leaves the gateway as it was. Settings that `new` refuses fail with the same
 `ConfigError`. **The capacity can't go below the queue's length or the average,** since the average
 has to stay within it. That fails with a `CapacityError`, `below_length` or `below_average`. Only
-arrivals and `idle` move the average. You can try again once the load has eased, and the next section
-says what to do if it doesn't.
+arrivals and `idle` move the average. If the load eases and both fall, you can try again. The next
+section says what to do if it doesn't.
 
 ```stet
 import net/red { Config, Gateway }
@@ -340,8 +340,8 @@ is.
 - The demo's senders back off at a mark, and its counts of each verdict are pinned for one key.
 - Chances match OpenSSL's SipHash. The defaults are 1/50 and 1/500, with marking off.
 - `to_float` gives the nearest float.
-- Drops are evenly spread, and differ from key to key. Two hops mark different packets with their
-  own keys, and the same ones with a shared key (tests/studies.tests).
+- Drops are evenly spread, and differ from key to key. Two hops mark mostly different packets with
+  their own keys, and the same ones with a shared key (tests/studies.tests).
 - At a steady average, the share that's dropped or newly marked is about `2 * base / (1 + base)`.
 - Identical flows lose about equally when they're numbered in either of the ways above.
 - `idle` is off by no more than (64 + average) * 2^-32 packets, however long the silence. The proved
