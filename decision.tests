@@ -1,4 +1,4 @@
-const key: SecretKey = [0, 1, 2, 3, 4, 5, 6, 7, 8, 9, 10, 11, 12, 13, 14, 15]
+import ./tests/fixtures { key }
 
 const config = Config {
   capacity: 40,

@@ -1,15 +1,14 @@
-import sim
-import tasks
-
-const key: SecretKey = [0, 1, 2, 3, 4, 5, 6, 7, 8, 9, 10, 11, 12, 13, 14, 15]
-const config = Config { capacity: 30, min_threshold: 5, max_threshold: 15 }
+import ./tests/fixtures { key, typical }
 
 test "settings that make no sense are refused" {
   expect Gateway<Int>.new(
-    Config { ..config, min_threshold: 16 },
+    Config { ..typical, min_threshold: 16 },
     key,
   ) fails :thresholds_out_of_order
-  expect Gateway<Int>.new(Config { ..config, weight: Fraction.ratio(0, 1) }, key) fails :zero_weight
+  expect Gateway<Int>.new(
+    Config { ..typical, weight: Fraction.ratio(0, 1) },
+    key,
+  ) fails :zero_weight
 }
 
 test "a refusal says which setting is wrong" {
@@ -21,7 +20,7 @@ test "a refusal says which setting is wrong" {
 }
 
 test "packets leave in the order they came" {
-  var gateway = Gateway<Text>.new(config, key)
+  var gateway = Gateway<Text>.new(typical, key)
   for n, name in ["a", "b"] { expect gateway.offer(u64(n), name).1 is none }
   expect gateway.length() == 2 and gateway.since_drop == 2
   expect gateway.dequeue() == "a"
@@ -30,7 +29,7 @@ test "packets leave in the order they came" {
 }
 
 test "a packet leaves in the state it came in, and is plain unless the offer says otherwise" {
-  var gateway = Gateway<Text>.new(config, key)
+  var gateway = Gateway<Text>.new(typical, key)
   ecn = each(Ecn.all)
   _ = gateway.offer(1, "a", ecn)
   _ = gateway.offer(2, "b", ecn)
@@ -42,7 +41,7 @@ test "a packet leaves in the state it came in, and is plain unless the offer say
 }
 
 test "a burst that fills the queue under a low average is handed back, and not dropped" {
-  var gateway = Gateway<Int>.new(config, key)
+  var gateway = Gateway<Int>.new(typical, key)
   for n in 0..30 { expect gateway.offer(u64(n), n).0.verdict == :admitted }
   before = gateway.average
   (decided, refused) = gateway.offer(30, 30)
@@ -60,26 +59,8 @@ test "a stalled link ends in forced drops, even with the maximum threshold at th
   expect gateway.since_drop == 0
 }
 
-test "a silence clears old congestion, but only if the gateway is told of it" {
-  var gateway = Gateway<Int>.new(config, key)
-  for n in 0..5000 { _ = gateway.offer(u64(n), n) }
-  while gateway.dequeue() is not none {}
-  expect gateway.offer(5000, 0).0.verdict == :forced_drop
-  gateway.idle(1000)
-  expect gateway.offer(5001, 0).0.verdict == :admitted
-}
-
-test "a silence while packets are waiting is a mistake, and panics" {
-  sim.allow_panics(1)
-  expect tasks.isolated(() => {
-    var gateway = Gateway<Int>.new(config, key)
-    _ = gateway.offer(1, 1)
-    gateway.idle(1)
-  }) fails tasks.StopReport { .. }
-}
-
 test "a gateway with no room admits nothing" {
-  var gateway = Gateway<Int>.new(Config { ..config, capacity: 0 }, key)
+  var gateway = Gateway<Int>.new(Config { ..typical, capacity: 0 }, key)
   expect gateway.offer(1, 1).0.verdict == :full
   expect gateway.average.units == 0
 }
@@ -87,10 +68,10 @@ test "a gateway with no room admits nothing" {
 unique type Buffer { bytes: List<u8> }
 
 test "a packet that can't be copied goes through" {
-  var gateway = Gateway<Buffer>.new(config, key)
+  var gateway = Gateway<Buffer>.new(typical, key)
   _ = gateway.offer(1, Buffer { bytes: [7] })
   _ = gateway.offer(2, Buffer { bytes: [8] }, :marked)
-  gateway.reconfigure(Config { ..config, capacity: 2 })
+  gateway.reconfigure(Config { ..typical, capacity: 2 })
   expect gateway.dequeue() is some(buffer) and buffer.bytes == [7]
   expect gateway.dequeue_with_ecn() is some((marked, :marked)) and marked.bytes == [8]
 }

@@ -1,121 +1,80 @@
 // Short runs with marking, whose every decision is spelled out.
 
-import red { Config, Ecn, Fraction, Gateway, SecretKey, Verdict }
+import red { Config, Ecn, Gateway, Verdict }
+import ./fixtures { drain, holding, key, offer, packets, second_key, small, small_with_marking }
 
-const key: SecretKey = [0, 1, 2, 3, 4, 5, 6, 7, 8, 9, 10, 11, 12, 13, 14, 15]
-const second_key: SecretKey = [16, 17, 18, 19, 20, 21, 22, 23, 24, 25, 26, 27, 28, 29, 30, 31]
+// A probability is rounded down to a multiple of 2^-32.
+const one_fifth = 858_993_459.0 / 4_294_967_296.0
+const three_fifths = 2_576_980_377.0 / 4_294_967_296.0
 
-const config = Config {
-  capacity: 10,
-  min_threshold: 2,
-  max_threshold: 6,
-  max_probability: Fraction.ratio(1, 2),
-  weight: Fraction.ratio(1, 1),
-  marking: true,
-}
-
-const mixed: List<Ecn> = [:marked, :plain, :capable, :marked, :marked, :plain]
-
-// An offer's verdict, average and probability, the counter after it, and what it handed back.
-// Probabilities such as 1/5 and 3/5 are rounded down to a multiple of 2^-32.
-type Row = (Verdict, F64, F64, Int, u64?)
-
-// With these settings, the first four packets are admitted whatever their states.
-const first_four: List<Row> = [
-  (:admitted, 0.0, 0.0, 1, none),
-  (:admitted, 1.0, 0.0, 2, none),
-  (:admitted, 2.0, 0.0, 3, none),
-  (:admitted, 3.0, 858_993_459.0 / 4_294_967_296.0, 4, none),
-]
-
-// Offers a packet in each state. A packet is its own sequence number, counting from 1.
-fn offer_all(edit gateway: Gateway<u64>, states: [Ecn]) -> List<Row> {
-  var rows = List<Row>()
-  for n, ecn in states {
-    (decided, refused) = gateway.offer(u64(n + 1), u64(n + 1), ecn)
-    average = decided.average.to_float()
-    rows.push(
-      (decided.verdict, average, decided.probability.to_float(), gateway.since_drop, refused)
-    )
-  }
-
-  rows
-}
-
-fn drain(edit gateway: Gateway<u64>) -> List<(u64, Ecn)> {
-  var left = List<(u64, Ecn)>()
-  while gateway.dequeue_with_ecn() is some(oldest) { left.push(oldest) }
-  left
+test "the first four packets are admitted whatever their states, with marking on or off" {
+  var gateway = Gateway<u64>.new(each(small, small_with_marking), key)
+  expect offer(edit gateway, 1, each(Ecn.all)) == (:admitted, 0.0, 0.0, 1)
+  expect offer(edit gateway, 2, each(Ecn.all)) == (:admitted, 1.0, 0.0, 2)
+  expect offer(edit gateway, 3, each(Ecn.all)) == (:admitted, 2.0, 0.0, 3)
+  expect offer(edit gateway, 4, each(Ecn.all)) == (:admitted, 3.0, one_fifth, 4)
 }
 
 test "capable packets are marked between the thresholds, and dropped at the maximum" {
-  var gateway = Gateway<u64>.new(config, key)
-  rows = offer_all(edit gateway, [Ecn.capable; 8])
-  expect rows[..4] == first_four
-  expect rows[4] == (:marked, 4.0, 1.0, 0, none)
-  expect rows[5] == (:marked, 5.0, 0.375, 0, none)
-  expect rows[6] == (:forced_drop, 6.0, 1.0, 0, some(7))
-  expect rows[7] == (:forced_drop, 6.0, 1.0, 0, some(8))
-  expect drain(edit gateway)
-    == [(1, :capable), (2, :capable), (3, :capable), (4, :capable), (5, :marked), (6, :marked)]
+  var gateway = holding(4, small_with_marking, :capable)
+  expect offer(edit gateway, 5, :capable) == (:marked, 4.0, 1.0, 0)
+  expect offer(edit gateway, 6, :capable) == (:marked, 5.0, 0.375, 0)
+  expect offer(edit gateway, 7, :capable) == (:forced_drop, 6.0, 1.0, 0)
+  expect offer(edit gateway, 8, :capable) == (:forced_drop, 6.0, 1.0, 0)
+  expect drain(edit gateway) == packets([1, 2, 3, 4], :capable) + packets([5, 6], :marked)
 }
 
 test "plain packets are dropped early, and so are capable ones while marking is off" {
-  (marking, ecn) = each((true, Ecn.plain), (false, Ecn.capable))
-  var gateway = Gateway<u64>.new(Config { ..config, marking }, key)
-  rows = offer_all(edit gateway, [ecn; 8])
-  expect rows[..4] == first_four
-  expect rows[4] == (:early_drop, 4.0, 1.0, 0, some(5))
-  expect rows[5] == (:early_drop, 4.0, 0.25, 0, some(6))
-  expect rows[6] == (:admitted, 4.0, 0.25, 1, none)
-  expect rows[7] == (:early_drop, 5.0, 2_576_980_377.0 / 4_294_967_296.0, 0, some(8))
-  expect drain(edit gateway) == [(1, ecn), (2, ecn), (3, ecn), (4, ecn), (7, ecn)]
+  (config, ecn) = each((small_with_marking, Ecn.plain), (small, Ecn.capable))
+  var gateway = holding(4, config, ecn)
+  expect offer(edit gateway, 5, ecn) == (:early_drop, 4.0, 1.0, 0)
+  expect offer(edit gateway, 6, ecn) == (:early_drop, 4.0, 0.25, 0)
+  expect offer(edit gateway, 7, ecn) == (:admitted, 4.0, 0.25, 1)
+  expect offer(edit gateway, 8, ecn) == (:early_drop, 5.0, three_fifths, 0)
+  expect drain(edit gateway) == packets([1, 2, 3, 4, 7], ecn)
 }
 
+const mixed: List<(u64, Ecn)> = [(1, :marked), (2, :plain), (3, :capable), (4, :marked)]
+
 test "a packet that comes marked is admitted or marked again, and leaves marked" {
-  var gateway = Gateway<u64>.new(config, key)
-  rows = offer_all(edit gateway, mixed)
-  expect rows[..4] == first_four
-  expect rows[4] == (:marked, 4.0, 1.0, 0, none)
-  expect rows[5] == (:early_drop, 5.0, 0.375, 0, some(6))
-  expect drain(edit gateway)
-    == [(1, :marked), (2, :plain), (3, :capable), (4, :marked), (5, :marked)]
+  var gateway = Gateway<u64>.new(small_with_marking, key)
+  for (n, ecn) in mixed { expect offer(edit gateway, n, ecn).0 == :admitted }
+  expect offer(edit gateway, 5, :marked) == (:marked, 4.0, 1.0, 0)
+  expect offer(edit gateway, 6, :plain) == (:early_drop, 5.0, 0.375, 0)
+  expect drain(edit gateway) == mixed + packets([5], :marked)
 }
 
 test "with marking off, a marked packet is judged as a plain one and keeps its mark" {
-  var gateway = Gateway<u64>.new(Config { ..config, marking: false }, key)
-  rows = offer_all(edit gateway, mixed)
-  expect rows[..4] == first_four
-  expect rows[4] == (:early_drop, 4.0, 1.0, 0, some(5))
-  expect rows[5] == (:early_drop, 4.0, 0.25, 0, some(6))
-  expect drain(edit gateway) == [(1, :marked), (2, :plain), (3, :capable), (4, :marked)]
+  var gateway = Gateway<u64>.new(small, key)
+  for (n, ecn) in mixed { expect offer(edit gateway, n, ecn).0 == :admitted }
+  expect offer(edit gateway, 5, :marked) == (:early_drop, 4.0, 1.0, 0)
+  expect offer(edit gateway, 6, :plain) == (:early_drop, 4.0, 0.25, 0)
+  expect drain(edit gateway) == mixed
 }
 
 test "an unlucky packet that finds no room is dropped, and not marked" {
-  var gateway = Gateway<u64>.new(Config { ..config, capacity: 3 }, key)
-  rows = offer_all(edit gateway, [Ecn.capable; 5])
-  expect rows[..3] == first_four[..3]
-  expect rows[3] == (:full, 3.0, first_four[3].2, 3, some(4))
-  expect rows[4] == (:early_drop, 3.0, first_four[3].2, 0, some(5))
+  var gateway = Gateway<u64>.new(Config { ..small_with_marking, capacity: 3 }, key)
+  for n in u64(1)..=3 {
+    expect offer(edit gateway, n, :capable) == (:admitted, F64(n - 1), 0.0, Int(n))
+  }
+
+  expect offer(edit gateway, 4, :capable) == (:full, 3.0, one_fifth, 3)
+  expect offer(edit gateway, 5, :capable) == (:early_drop, 3.0, one_fifth, 0)
   expect gateway.length() == 3
 }
 
 test "an unlucky packet that takes the last place is marked" {
-  var gateway = Gateway<u64>.new(Config { ..config, capacity: 5 }, key)
-  expect offer_all(edit gateway, [Ecn.capable; 5])[4] == (:marked, 4.0, 1.0, 0, none)
+  var gateway = holding(4, Config { ..small_with_marking, capacity: 5 }, :capable)
+  expect offer(edit gateway, 5, :capable) == (:marked, 4.0, 1.0, 0)
 }
 
 test "a mark passes through a second gateway that doesn't mark" {
-  var first = Gateway<u64>.new(config, key)
+  var first = Gateway<u64>.new(small_with_marking, key)
   calm = Config { capacity: 10, min_threshold: 8, max_threshold: 9 }
   var second = Gateway<u64>.new(calm, second_key)
-  _ = offer_all(edit first, [Ecn.capable; 8])
-  for (packet, ecn) in drain(edit first) {
-    expect second.offer(packet, packet, ecn).0.verdict == :admitted
-  }
-
-  expect drain(edit second)
-    == [(1, :capable), (2, :capable), (3, :capable), (4, :capable), (5, :marked), (6, :marked)]
+  for n in u64(1)..=8 { _ = offer(edit first, n, :capable) }
+  for (n, ecn) in drain(edit first) { expect offer(edit second, n, ecn).0 == :admitted }
+  expect drain(edit second) == packets([1, 2, 3, 4], :capable) + packets([5, 6], :marked)
 }
 
 test "marking is off by default, and a mark isn't a drop" {

@@ -1,5 +1,6 @@
 // Compares the gateway with a plain version that shares none of its arithmetic.
 
+import ./fixtures { typical }
 import red {
   CapacityError, Config, ConfigError, Decision, Ecn, Fraction, Gateway, SecretKey, Verdict,
 }
@@ -174,7 +175,7 @@ test "they agree through a long run at the default weight, which meets every ver
     steps.push(:leave(if round / 500 % 2 == 0 { 3 } else { 7 }))
   }
 
-  seen = compare(Config { capacity: 30, min_threshold: 5, max_threshold: 15 }, [42; 16], steps)
+  seen = compare(typical, [42; 16], steps)
   expect seen == Set.of([Verdict.admitted, :early_drop, :forced_drop, :full])
 }
 
@@ -185,7 +186,7 @@ test "they agree through a long run of mixed traffic, which meets every verdict"
     steps.push(:leave_with_ecn(if round / 500 % 2 == 0 { 3 } else { 7 }))
   }
 
-  config = Config { capacity: 30, min_threshold: 5, max_threshold: 15, marking: true }
+  config = Config { ..typical, marking: true }
   expect compare(config, [42; 16], steps) == Set.of(Verdict.all)
 }
 

@@ -1,60 +1,27 @@
-// Short runs whose settings change partway through. A packet is its own sequence number.
+// Short runs whose settings change partway through.
 
-import red {
-  Average, CapacityError, Config, ConfigError, Ecn, Fraction, Gateway, SecretKey, Verdict,
-}
-
-const key: SecretKey = [0, 1, 2, 3, 4, 5, 6, 7, 8, 9, 10, 11, 12, 13, 14, 15]
-
-const config = Config {
-  capacity: 10,
-  min_threshold: 2,
-  max_threshold: 6,
-  max_probability: Fraction.ratio(1, 2),
-  weight: Fraction.ratio(1, 1),
-}
+import red { Average, CapacityError, Config, ConfigError, Fraction, Gateway }
+import ./fixtures { drain, holding, key, offer, packets, small, small_with_marking }
 
 // These thresholds are too high for a short run to reach.
-const calm = Config { ..config, min_threshold: 8, max_threshold: 9 }
-
-// Returns a gateway in which packets 1 to `last` are waiting.
-fn holding(last: u64, settings: Config, ecn: Ecn = :plain) -> Gateway<u64> {
-  var gateway = Gateway<u64>.new(settings, key)
-  for n in u64(1)..=last { expect offer(edit gateway, n, ecn).0 == :admitted }
-  gateway
-}
-
-// Returns the verdict, the average and the probability.
-fn offer(edit gateway: Gateway<u64>, n: u64, ecn: Ecn = :plain) -> (Verdict, F64, F64) {
-  decided = gateway.offer(n, n, ecn).0
-  (decided.verdict, decided.average.to_float(), decided.probability.to_float())
-}
-
-fn drain(edit gateway: Gateway<u64>) -> List<u64> {
-  var left = List<u64>()
-  while gateway.dequeue() is some(oldest) { left.push(oldest) }
-  left
-}
+const calm = Config { ..small, min_threshold: 8, max_threshold: 9 }
 
 test "higher thresholds read back at once, and the run carries on under them" {
-  var gateway = holding(4, config)
+  var gateway = holding(4, small)
   gateway.reconfigure(calm)
   expect gateway.config == calm
   expect gateway.length() == 4 and gateway.average == Average.whole(3) and gateway.since_drop == 4
   for n in u64(5)..=8 {
-    expect offer(edit gateway, n) == (:admitted, F64(n - 1), 0.0)
+    expect offer(edit gateway, n) == (:admitted, F64(n - 1), 0.0, Int(n))
   }
-
-  expect gateway.since_drop == 8
 }
 
 test "lower thresholds drop the next arrival, and no packet that's waiting" {
-  var gateway = holding(4, config)
-  gateway.reconfigure(Config { ..config, min_threshold: 1, max_threshold: 3 })
+  var gateway = holding(4, small)
+  gateway.reconfigure(Config { ..small, min_threshold: 1, max_threshold: 3 })
   expect gateway.since_drop == 4
-  expect offer(edit gateway, 5) == (:forced_drop, 4.0, 1.0)
-  expect gateway.since_drop == 0
-  expect drain(edit gateway) == [1, 2, 3, 4]
+  expect offer(edit gateway, 5) == (:forced_drop, 4.0, 1.0, 0)
+  expect drain(edit gateway) == packets([1, 2, 3, 4])
 }
 
 test "a larger capacity makes room in a full queue" {
@@ -64,7 +31,7 @@ test "a larger capacity makes room in a full queue" {
   expect offer(edit gateway, 5).0 == :admitted
   expect offer(edit gateway, 6).0 == :admitted
   expect offer(edit gateway, 7).0 == :full
-  expect drain(edit gateway) == [1, 2, 3, 5, 6]
+  expect drain(edit gateway) == packets([1, 2, 3, 5, 6])
 }
 
 test "a smaller capacity fills sooner" {
@@ -76,71 +43,70 @@ test "a smaller capacity fills sooner" {
 }
 
 test "a new weight governs arrivals and silences" {
-  var gateway = holding(4, config)
-  gateway.reconfigure(Config { ..config, weight: Fraction.ratio(1, 2) })
-  expect offer(edit gateway, 5) == (:early_drop, 3.5, 0.75)
-  expect drain(edit gateway) == [1, 2, 3, 4]
+  var gateway = holding(4, small)
+  gateway.reconfigure(Config { ..small, weight: Fraction.ratio(1, 2) })
+  expect offer(edit gateway, 5) == (:early_drop, 3.5, 0.75, 0)
+  expect drain(edit gateway) == packets([1, 2, 3, 4])
   gateway.idle(1)
   expect gateway.average.to_float() == 1.75
 }
 
 test "a new maximum probability governs the next arrival" {
-  var gateway = holding(4, config)
-  gateway.reconfigure(Config { ..config, max_probability: Fraction.ratio(1, 4) })
-  expect offer(edit gateway, 5) == (:early_drop, 4.0, 0.25)
+  var gateway = holding(4, small)
+  gateway.reconfigure(Config { ..small, max_probability: Fraction.ratio(1, 4) })
+  expect offer(edit gateway, 5) == (:early_drop, 4.0, 0.25, 0)
 }
 
 test "marking goes on and off, and a mark that's waiting stays" {
-  var gateway = holding(4, config, :capable)
-  gateway.reconfigure(Config { ..config, marking: true })
-  expect offer(edit gateway, 5, :capable) == (:marked, 4.0, 1.0)
-  gateway.reconfigure(config)
-  expect offer(edit gateway, 6, :capable) == (:early_drop, 5.0, 0.375)
-  for n in u64(1)..=4 { expect gateway.dequeue_with_ecn() == (n, Ecn.capable) }
-  expect gateway.dequeue_with_ecn() == (u64(5), Ecn.marked)
+  var gateway = holding(4, small, :capable)
+  gateway.reconfigure(small_with_marking)
+  expect offer(edit gateway, 5, :capable) == (:marked, 4.0, 1.0, 0)
+  gateway.reconfigure(small)
+  expect offer(edit gateway, 6, :capable) == (:early_drop, 5.0, 0.375, 0)
+  expect drain(edit gateway) == packets([1, 2, 3, 4], :capable) + packets([5], :marked)
   expect gateway.length() == 0
 }
 
 test "refused changes, and one to the same settings, alter no decision" {
-  var gateway = holding(4, config)
+  var gateway = holding(4, small)
   if each(false, true) {
     expect gateway.reconfigure(Config {
-      ..config,
+      ..small,
       capacity: 20,
       min_threshold: 7,
     }) fails ConfigError.thresholds_out_of_order
 
     expect gateway.reconfigure(Config {
-      ..config,
+      ..small,
       weight: Fraction.ratio(0, 1),
     }) fails ConfigError.zero_weight
 
-    expect gateway.config == config
-    gateway.reconfigure(config)
+    expect gateway.config == small
+    gateway.reconfigure(small)
   }
 
-  expect offer(edit gateway, 5) == (:early_drop, 4.0, 1.0)
-  expect offer(edit gateway, 6) == (:early_drop, 4.0, 0.25)
+  expect offer(edit gateway, 5) == (:early_drop, 4.0, 1.0, 0)
+  expect offer(edit gateway, 6) == (:early_drop, 4.0, 0.25, 0)
   expect offer(edit gateway, 7).0 == :admitted
   expect offer(edit gateway, 8).0 == :early_drop
 }
 
 test "a capacity below the queue's length is refused until enough packets have left" {
-  var gateway = holding(4, config)
+  var gateway = holding(4, small)
   smaller = Config { ..calm, capacity: 3 }
   expect gateway.reconfigure(smaller) fails CapacityError.below_length
-  expect gateway.config == config
+  expect gateway.config == small
   expect gateway.length() == 4 and gateway.average == Average.whole(3) and gateway.since_drop == 4
 
   // Now the length and the average both equal the new capacity.
   expect gateway.dequeue() == 1
   gateway.reconfigure(smaller)
-  expect offer(edit gateway, 5) == (:full, 3.0, 0.0)
-  expect drain(edit gateway) == [2, 3, 4]
+  expect offer(edit gateway, 5) == (:full, 3.0, 0.0, 4)
+  expect drain(edit gateway) == packets([2, 3, 4])
 }
 
 test "a capacity below the average, by however little, is refused until the average has fallen" {
-  var gateway = holding(4, config)
+  var gateway = holding(4, small)
   gateway.reconfigure(Config { ..calm, weight: Fraction { units: 1 } })
   _ = offer(edit gateway, 5)
   _ = drain(edit gateway)
@@ -156,8 +122,8 @@ test "a capacity below the average, by however little, is refused until the aver
 }
 
 test "a change with several faults is refused first for those that a new gateway would name" {
-  var gateway = holding(4, config)
-  no_room = Config { ..config, capacity: 0 }
+  var gateway = holding(4, small)
+  no_room = Config { ..small, capacity: 0 }
   no_weight = Config { ..no_room, weight: Fraction.ratio(0, 1) }
   no_order = Config { ..no_weight, min_threshold: 7 }
   expect Gateway<u64>.new(no_order, key) fails ConfigError.thresholds_out_of_order
@@ -167,11 +133,11 @@ test "a change with several faults is refused first for those that a new gateway
 }
 
 test "the capacity can go to its largest, and to 0 once the gateway is at rest" {
-  var gateway = holding(4, config)
+  var gateway = holding(4, small)
   gateway.reconfigure(Config { ..calm, capacity: u32.max_value() })
   expect offer(edit gateway, 5).0 == :admitted
   _ = drain(edit gateway)
   gateway.idle(1)
   gateway.reconfigure(Config { ..calm, capacity: 0 })
-  expect offer(edit gateway, 6) == (:full, 0.0, 0.0)
+  expect offer(edit gateway, 6) == (:full, 0.0, 0.0, 5)
 }

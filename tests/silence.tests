@@ -1,21 +1,21 @@
-// Short runs that report a silence of no slots. A packet is its own sequence number.
+// Runs that report silences, and the one case in which `idle` panics.
 
-import red { Average, Config, Ecn, Fraction, Gateway, SecretKey, Verdict }
+import red { Average, Ecn, Gateway, Verdict }
 import sim
 import tasks
+import ./fixtures { drain, holding, key, offer, packets, small, small_with_marking, typical }
 
-const key: SecretKey = [0, 1, 2, 3, 4, 5, 6, 7, 8, 9, 10, 11, 12, 13, 14, 15]
-
-const config = Config {
-  capacity: 10,
-  min_threshold: 2,
-  max_threshold: 6,
-  max_probability: Fraction.ratio(1, 2),
-  weight: Fraction.ratio(1, 1),
+test "a silence clears old congestion, but only if the gateway is told of it" {
+  var gateway = Gateway<Int>.new(typical, key)
+  for n in 0..5000 { _ = gateway.offer(u64(n), n) }
+  while gateway.dequeue() is not none {}
+  expect gateway.offer(5000, 0).0.verdict == :forced_drop
+  gateway.idle(1000)
+  expect gateway.offer(5001, 0).0.verdict == :admitted
 }
 
 test "a simulator can report its link's idle slots before every arrival" {
-  var gateway = Gateway<u64>.new(config, key), now: u64 = 0, silences = List<u64>()
+  var gateway = Gateway<u64>.new(small, key), now: u64 = 0, silences = List<u64>()
   for n, slot in [u64(0), 5, 5, 5, 20] {
     // The link sends a packet in each slot, for as long as it has one.
     while now < slot and gateway.dequeue() is not none { now += 1 }
@@ -30,7 +30,7 @@ test "a simulator can report its link's idle slots before every arrival" {
 
 test "silences of no slots alter no decision" {
   reports_silences = each(false, true)
-  var gateway = Gateway<u64>.new(config, key), verdicts = List<Verdict>()
+  var gateway = Gateway<u64>.new(small, key), verdicts = List<Verdict>()
   for n in u64(1)..=8 {
     if reports_silences { gateway.idle(0) }
     verdicts.push(gateway.offer(n, n).0.verdict)
@@ -44,27 +44,23 @@ test "silences of no slots alter no decision" {
   expect gateway.length() == 0
 }
 
-// Returns a gateway in which packets 1 to 5 are waiting, and the last is marked.
-fn holding_a_mark() -> Gateway<u64> {
-  var gateway = Gateway<u64>.new(Config { ..config, marking: true }, key)
-  for n in u64(1)..=4 { expect gateway.offer(n, n, :capable).0.verdict == :admitted }
-  expect gateway.offer(5, 5, :capable).0.verdict == :marked
-  gateway
-}
-
 test "a silence of no slots keeps the waiting packets and their marks" {
-  var gateway = holding_a_mark()
+  var gateway = holding(4, small_with_marking, :capable)
+  expect offer(edit gateway, 5, :capable).0 == :marked
   gateway.idle(0)
   expect gateway.length() == 5 and gateway.average == Average.whole(4) and gateway.since_drop == 0
-  for n in u64(1)..=4 { expect gateway.dequeue_with_ecn() == (n, Ecn.capable) }
-  expect gateway.dequeue_with_ecn() == (u64(5), Ecn.marked)
+  expect drain(edit gateway) == packets([1, 2, 3, 4], :capable) + packets([5], :marked)
 }
 
-test "any longer silence in its place panics" {
+test "a silence of a slot or more while packets are waiting is a mistake, and panics" {
   slots = each(u64(1), 2, 1 << 32, u64.max_value())
+
+  // Either one plain packet waits, or five capable ones of which the last is marked.
+  (config, ecn, last) = each((typical, Ecn.plain, 1), (small_with_marking, Ecn.capable, 5))
   sim.allow_panics(1)
   expect tasks.isolated(() => {
-    var gateway = holding_a_mark()
+    var gateway = Gateway<u64>.new(config, key)
+    for n in 1..=last { _ = gateway.offer(u64(n), u64(n), ecn) }
     gateway.idle(slots)
   }) fails tasks.StopReport { .. }
 }

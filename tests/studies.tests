@@ -1,11 +1,7 @@
 // Long runs that check what README.md tells a study to do, and what to expect.
 
 import red { Average, CapacityError, Config, Ecn, Fraction, Gateway, SecretKey, Verdict }
-
-const key_a: SecretKey = [0, 1, 2, 3, 4, 5, 6, 7, 8, 9, 10, 11, 12, 13, 14, 15]
-const key_b: SecretKey = [16, 17, 18, 19, 20, 21, 22, 23, 24, 25, 26, 27, 28, 29, 30, 31]
-
-const config = Config { capacity: 30, min_threshold: 5, max_threshold: 15 }
+import ./fixtures { typical }
 
 // A gateway whose every arrival meets an average of exactly `length`.
 type Held { gateway: Gateway<u64>, length: u32 }
@@ -32,7 +28,7 @@ fn Held.offer(edit self, sequence: u64, ecn: Ecn = :plain) -> Verdict {
 
 // Returns how many of 100,000 packets are marked by the first hop, by the second, and by either.
 fn marks_at_two_hops(first_key: SecretKey, second_key: SecretKey) -> (Int, Int, Int) {
-  marking = Config { ..config, max_probability: Fraction.ratio(1, 10), marking: true }
+  marking = Config { ..typical, max_probability: Fraction.ratio(1, 10), marking: true }
   var first = Held(marking, first_key, 10), second = Held(marking, second_key, 10)
   var by_first = 0, by_second = 0, by_either = 0
   for n in u64(0)..100_000 {
@@ -47,13 +43,13 @@ fn marks_at_two_hops(first_key: SecretKey, second_key: SecretKey) -> (Int, Int, 
 }
 
 test "two hops with their own keys mark nearly twice as many packets as one" {
-  (by_first, by_second, by_either) = marks_at_two_hops(key_a, key_b)
+  (by_first, by_second, by_either) = marks_at_two_hops(fixtures.key, fixtures.second_key)
   expect 9200 <= by_first <= 9800 and 9200 <= by_second <= 9800
   expect 17_700 <= by_either <= 18_600
 }
 
 test "two hops with one key mark no more than one does" {
-  (by_first, by_second, by_either) = marks_at_two_hops(key_a, key_a)
+  (by_first, by_second, by_either) = marks_at_two_hops(fixtures.key, fixtures.key)
   expect 9200 <= by_either <= 9800 and by_first == by_either and by_second == by_either
 }
 
@@ -65,7 +61,7 @@ test "just under the maximum threshold, nearly twice max_probability is dropped"
     max_probability: Fraction.ratio(1, 50),
   }
 
-  var held = Held(wide, key_a, 999), drops = 0
+  var held = Held(wide, fixtures.key, 999), drops = 0
   for n in u64(0)..100_000 { drops += Int(held.offer(n).is_drop()) }
   expect 3700 <= drops <= 4100
 }
@@ -75,7 +71,8 @@ test "all along the ramp, about 2 * base / (1 + base) of packets are dropped or 
   max_probability = Fraction.ratio(1, each(50, 10, 2, 1))
   length = each(u32(7), 10, 14)
   ecn = each(Ecn.plain, :capable)
-  var held = Held(Config { ..config, max_probability, marking: true }, key_a, length), signals = 0
+  var held = Held(Config { ..typical, max_probability, marking: true }, fixtures.key, length)
+  var signals = 0
   for n in u64(0)..100_000 { signals += Int(held.offer(n, ecn) is :early_drop | :marked) }
 
   base = max_probability.to_float() * F64(length - 5) / 10.0
@@ -86,7 +83,7 @@ test "all along the ramp, about 2 * base / (1 + base) of packets are dropped or 
 // Eight flows take turns to send 20,000 packets each. Returns how many each one loses. `number`
 // gives a sequence number for a flow and its count of transmissions.
 fn losses_by_flow(key: SecretKey, number: fn(u64, u64) -> u64) -> [Int; 8] {
-  var held = Held(Config { ..config, max_probability: Fraction.ratio(1, 8) }, key, 10)
+  var held = Held(Config { ..typical, max_probability: Fraction.ratio(1, 8) }, key, 10)
   var losses = [0; 8]
   for count in u64(0)..20_000 {
     for flow, edit lost in losses { lost += Int(held.offer(number(u64(flow), count)).is_drop()) }
@@ -96,7 +93,7 @@ fn losses_by_flow(key: SecretKey, number: fn(u64, u64) -> u64) -> [Int; 8] {
 }
 
 test "identical flows lose equally, with a count for each flow or one for all" {
-  key = each(key_a, key_b)
+  key = each(fixtures.key, fixtures.second_key)
   is_per_flow = each(true, false)
   losses = losses_by_flow(key, (flow, count) => if is_per_flow {
     flow * (1 << 32) + count
@@ -108,7 +105,7 @@ test "identical flows lose equally, with a count for each flow or one for all" {
 }
 
 test "identical flows that each number their packets from 0 lose unequally" {
-  losses = losses_by_flow(key_a, (_, count) => count)
+  losses = losses_by_flow(fixtures.key, (_, count) => count)
   expect losses.min() == 1854 and losses.max() == 3416
 }
 
@@ -133,7 +130,7 @@ fn try_cut(edit gateway: Gateway<u64>, capacity: u32) -> Bool {
 }
 
 test "steady overload holds off a cut in capacity" {
-  var gateway = overloaded(config, key_a)
+  var gateway = overloaded(typical, fixtures.key)
   for n in u64(5001)..=20_000 {
     _ = overload(edit gateway, n)
     expect not try_cut(edit gateway, 10)
@@ -141,8 +138,8 @@ test "steady overload holds off a cut in capacity" {
 }
 
 test "lower thresholds let the cut through, at the price of every arrival" {
-  var gateway = overloaded(config, key_a)
-  gateway.reconfigure(Config { ..config, min_threshold: 2, max_threshold: 5 })
+  var gateway = overloaded(typical, fixtures.key)
+  gateway.reconfigure(Config { ..typical, min_threshold: 2, max_threshold: 5 })
   for n in u64(5001)..=5219 {
     expect overload(edit gateway, n) == :forced_drop
     expect try_cut(edit gateway, 10) == (n == 5219)
@@ -168,7 +165,7 @@ test "lower thresholds let a cut through, whatever the load and the weight" (
   c: Few,
 ) {
   [low, high, capacity] = [a, b, c].sorted() else panic("three numbers were sorted")
-  var gateway = overloaded(Config { ..config, weight: Fraction.ratio(1, samples) }, key, load)
+  var gateway = overloaded(Config { ..typical, weight: Fraction.ratio(1, samples) }, key, load)
   gateway.reconfigure(Config { ..gateway.config, min_threshold: low, max_threshold: high })
   for n in u64(5001)..=20_000 {
     _ = overload(edit gateway, n, load)
