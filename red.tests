@@ -1,4 +1,4 @@
-import ./tests/fixtures { key, typical }
+import ./tests/fixtures { drain, holding, key, offer, packets, small, small_with_marking, typical }
 
 test "settings that make no sense are refused" {
   expect Gateway<Int>.new(
@@ -50,6 +50,15 @@ test "a burst that fills the queue under a low average is handed back, and not d
   expect gateway.average.units > before.units
 }
 
+test "offering a packet again after `full` is a new arrival" {
+  var gateway = holding(2, Config { ..small, capacity: 2, weight: Fraction.ratio(1, 2) })
+  expect offer(edit gateway, 3) == (:full, 1.25, 0.0, 2)
+  expect offer(edit gateway, 3) == (:full, 1.625, 0.0, 2)
+  expect gateway.dequeue() == 1
+  expect offer(edit gateway, 3) == (:admitted, 1.3125, 0.0, 3)
+  expect drain(edit gateway) == packets([2, 3])
+}
+
 test "a stalled link ends in forced drops, even with the maximum threshold at the capacity" {
   var gateway = Gateway<Int>.new(Config { capacity: 4, min_threshold: 3, max_threshold: 4 }, key)
   for n in 0..20_000 { _ = gateway.offer(u64(n), n) }
@@ -63,6 +72,29 @@ test "a gateway with no room admits nothing" {
   var gateway = Gateway<Int>.new(Config { ..typical, capacity: 0 }, key)
   expect gateway.offer(1, 1).0.verdict == :full
   expect gateway.average.units == 0
+}
+
+test "thresholds above the capacity are never reached" {
+  var gateway = holding(3, Config { ..small, capacity: 3, min_threshold: 4 })
+  for n in u64(4)..=1000 { expect offer(edit gateway, n) == (:full, 3.0, 0.0, 3) }
+}
+
+test "with a maximum probability of 0, nothing is dropped until the maximum threshold" {
+  var gateway = Gateway<u64>.new(Config { ..small, max_probability: Fraction.ratio(0, 1) }, key)
+  for n in u64(1)..=6 {
+    expect offer(edit gateway, n) == (:admitted, F64(n - 1), 0.0, Int(n))
+  }
+
+  expect offer(edit gateway, 7) == (:forced_drop, 6.0, 1.0, 0)
+}
+
+test "with both thresholds 0, every packet is dropped, whatever its state" {
+  config = Config { ..small_with_marking, min_threshold: 0, max_threshold: 0 }
+  var gateway = Gateway<u64>.new(config, key)
+  for (n, ecn) in [(u64(1), Ecn.plain), (2, :capable), (3, :marked)] {
+    expect offer(edit gateway, n, ecn) == (:forced_drop, 0.0, 1.0, 0)
+    expect gateway.length() == 0
+  }
 }
 
 unique type Buffer { bytes: List<u8> }

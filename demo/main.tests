@@ -52,6 +52,12 @@ fn Run.count(self, verdict: Str, first: Int = 0, last: Int = 7) -> Int {
 
 fn Run.row_count(self) -> Int { @output.lines().size - 1 }
 
+test "a key in capitals is the same key, and is logged in small letters" {
+  capitals = run(["000102030405060708090A0B0C0D0E0F"])
+  expect capitals.log == ["key {sample_key}"]
+  expect capitals == run([sample_key]) and capitals.row_count() == 17_826
+}
+
 test "with every sender capable, nothing is dropped" {
   all = run(["--ecn", "8", sample_key])
   expect all.code == 0

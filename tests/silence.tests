@@ -1,6 +1,6 @@
 // Runs that report silences, and the one case in which `idle` panics.
 
-import red { Average, Ecn, Gateway, Verdict }
+import red { Average, Config, Ecn, Gateway, Verdict }
 import sim
 import tasks
 import ./fixtures { drain, holding, key, offer, packets, small, small_with_marking, typical }
@@ -12,6 +12,34 @@ test "a silence clears old congestion, but only if the gateway is told of it" {
   expect gateway.offer(5000, 0).0.verdict == :forced_drop
   gateway.idle(1000)
   expect gateway.offer(5001, 0).0.verdict == :admitted
+}
+
+test "a calm spell doesn't reset the counter" {
+  var gateway = Gateway<u64>.new(small, key)
+  for n in u64(1)..=100 {
+    _ = offer(edit gateway, n)
+    expect gateway.dequeue() == n
+  }
+
+  gateway.idle(1000)
+  expect gateway.since_drop == 100
+  expect offer(edit gateway, 101) == (:admitted, 0.0, 0.0, 101)
+  expect offer(edit gateway, 102) == (:admitted, 1.0, 0.0, 102)
+  expect offer(edit gateway, 103) == (:admitted, 2.0, 0.0, 103)
+  expect offer(edit gateway, 104) == (:early_drop, 3.0, 1.0, 0)
+}
+
+test "one long silence rounds differently from several short ones" {
+  config = Config { ..small, weight: typical.weight }
+  var once = holding(10, config), split = holding(10, config)
+  _ = drain(edit once)
+  _ = drain(edit split)
+  expect once.average.units == 384_492_693
+
+  once.idle(10)
+  for _ in 0..10 { split.idle(1) }
+  expect once.average.units == 376_871_679
+  expect split.average.units == 376_871_675
 }
 
 test "a simulator can report its link's idle slots before every arrival" {
