@@ -1,5 +1,5 @@
-// Decides one packet's fate, from nothing but the key, its sequence number, its ECN state and the
-// queue's state.
+// Decides one packet's fate, from nothing but the settings, the key, its sequence number, its ECN
+// state and the queue's state.
 
 import siphash
 import ./fixed { Average, Fraction }
@@ -32,6 +32,9 @@ pub data Decision { sequence: u64, verdict: Verdict, average: Average, probabili
 // The queue as an arriving packet finds it.
 pub data State { length: u32, average: Average, since_drop: Size }
 
+// `decide` asks this only in the branches that need it, since working it out first is slower.
+fn State.is_full(self, config: Config) -> Bool { @length >= config.capacity }
+
 pub fn decide(
   config: Config,
   key: SecretKey,
@@ -63,13 +66,13 @@ pub fn decide(
   probability = config.drop_probability(average, state.since_drop)
 
   // The hash is only worked out between the thresholds, where it can change the verdict.
-  verdict: Verdict = if average.units >= Average.whole(config.max_threshold).units {
+  verdict: Verdict = if config.forces_drop(average) {
     :forced_drop
   } else if probability.units > 0 and chance(key, sequence) < probability.units {
     // A packet with no room can't carry a mark, so only a drop tells its sender of the congestion.
-    can_mark = config.marking and ecn != :plain and state.length < config.capacity
-    if can_mark { :marked } else { :early_drop }
-  } else if state.length >= config.capacity {
+    must_drop = not config.marking or ecn == :plain or state.is_full(config)
+    if must_drop { :early_drop } else { :marked }
+  } else if state.is_full(config) {
     :full
   } else {
     :admitted

@@ -31,6 +31,10 @@ pub fn Average.whole(packets: u32) -> Average {
 
 pub fn Average.to_float(self) -> F64 { F64(@units) / F64(one) }
 
+internal fn Average.is_below(self, packets: u32) -> Bool { @units < Average.whole(packets).units }
+
+internal fn Average.is_above(self, packets: u32) -> Bool { @units > Average.whole(packets).units }
+
 // Returns (1 - weight) * self + weight * length, rounded toward the length. Rounding any other way
 // would stall the average just short of a steady length, and so short of a threshold that's there.
 pub fn Average.with_sample(self, length: u32, weight: Fraction) -> Average {

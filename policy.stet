@@ -1,4 +1,4 @@
-// The drop policy: a gateway's settings, and how likely they make a drop.
+// The drop policy: a gateway's settings, and how likely they make a drop or a mark.
 
 import ./fixed { Average, Fraction, one }
 
@@ -19,9 +19,14 @@ pub data Config {
   marking: Bool = false,
 }
 
-// Returns the probability of dropping a packet. Between the thresholds it's
-// base / (1 - since_drop * base), which spaces drops out evenly: while the average is steady, every
-// gap from 1 to 1 / base packets is equally likely.
+// Whether the average has reached the maximum threshold, where every packet is dropped.
+internal fn Config.forces_drop(self, average: Average) -> Bool {
+  not average.is_below(@max_threshold)
+}
+
+// Returns the probability that a packet is dropped, or marked in place of an early drop. Between
+// the thresholds it's base / (1 - since_drop * base), which spaces drops and marks out evenly:
+// while the average is steady, every gap from 1 to 1 / base packets is equally likely.
 pub fn Config.drop_probability(self, average: Average, since_drop: Size) -> Fraction {
   require @min_threshold <= @max_threshold
 
@@ -31,11 +36,13 @@ pub fn Config.drop_probability(self, average: Average, since_drop: Size) -> Frac
     result.units == exact_spread(@exact_base(average), since_drop)
   }
 
-  low = Average.whole(@min_threshold).units
-  if average.units < low { return Fraction { units: 0 } }
-  if average.units >= Average.whole(@max_threshold).units { return Fraction { units: one } }
+  if average.is_below(@min_threshold) { return Fraction { units: 0 } }
+  if @forces_drop(average) { return Fraction { units: one } }
 
-  scaled = (i128(average.units - low) * i128(@max_probability.units)) >> 32
+  // The product has 64 bits after the point, and the shift takes it back to 32. Shifting first lets
+  // the division be in 64 bits, which is faster, and rounds just as one division by both would.
+  excess = average.units - Average.whole(@min_threshold).units
+  scaled = (i128(excess) * i128(@max_probability.units)) >> 32
   base = u64(scaled) / u64(@max_threshold - @min_threshold)
   spread(Fraction { units: base }, since_drop)
 }
@@ -49,7 +56,8 @@ fn spread(base: Fraction, since_drop: Size) -> Fraction {
   Fraction { units: base.units * one / (one - u64(used)) }
 }
 
-// The claims are written in terms of these definitions, whose arithmetic can't overflow.
+// The claims are written in terms of these definitions, whose arithmetic can't overflow. They share
+// no helper with the code above, so that one slip can't change both.
 
 pub spec fn Config.is_below_min(self, average: Average) -> Bool {
   average.units < @min_threshold * (1 << 32)

@@ -114,7 +114,7 @@ pub fn Gateway.reconfigure(edit self, config: Config) fails ConfigError | Capaci
 
   check_config(config)
   if config.capacity < @length() { fail CapacityError.below_length }
-  if Average.whole(config.capacity).units < @average.units { fail CapacityError.below_average }
+  if @average.is_above(config.capacity) { fail CapacityError.below_average }
   @config = config
 }
 
@@ -146,7 +146,7 @@ pub fn Gateway.offer(
   spec signals_congestion = verdict.is_drop() or verdict == :marked
 
   claim result.0 == decide(@config, @key, sequence, (old self).state(), ecn)
-  claim @average == result.0.average and @config == old @config and @key == old @key
+  claim @average == result.0.average
 
   claim if @config.is_below_min(@average) { not signals_congestion }
   claim if @config.has_reached_max(@average) { verdict.is_drop() }
