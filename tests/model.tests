@@ -1,10 +1,8 @@
 // Compares the gateway with a plain version that shares none of its arithmetic.
 
-import ./fixtures { typical }
-import red {
-  CapacityError, Config, ConfigError, Decision, Ecn, Fraction, Gateway, SecretKey, Verdict,
-}
+import red { CapacityError, Config, ConfigError, Ecn, Fraction, Gateway, SecretKey, Verdict }
 import siphash
+import ./fixtures { typical }
 
 const scale: i128 = 1 << 32
 
@@ -58,18 +56,26 @@ fn Model.leave(edit self) -> (u64, Ecn)? {
   if @queue.is_empty() { none } else { @queue.remove(0) }
 }
 
-// Returns the reason, if the change is refused.
-fn Model.change(edit self, config: Config) -> Text? {
-  if config.min_threshold > config.max_threshold { return "{ConfigError.thresholds_out_of_order}" }
-  if config.weight.units == 0 { return "{ConfigError.zero_weight}" }
-  if @queue.size > Int(config.capacity) { return "{CapacityError.below_length}" }
-  if @average > i128(config.capacity) * scale { return "{CapacityError.below_average}" }
+// A change can be refused with either type of failure, and this lets them be compared as values.
+type Refusal = bad_config(ConfigError) | bad_capacity(CapacityError)
+
+fn Model.change(edit self, config: Config) -> Refusal? {
+  if config.min_threshold > config.max_threshold { return :bad_config(:thresholds_out_of_order) }
+  if config.weight.units == 0 { return :bad_config(:zero_weight) }
+  if @queue.size > Int(config.capacity) { return :bad_capacity(:below_length) }
+  if @average > i128(config.capacity) * scale { return :bad_capacity(:below_average) }
   @config = config
   none
 }
 
-fn refusal(edit gateway: Gateway<u64>, config: Config) -> Text? {
-  gateway.reconfigure(config) catch e { return "{e}" }
+fn refusal(edit gateway: Gateway<u64>, config: Config) -> Refusal? {
+  gateway.reconfigure(config) catch e {
+    match e {
+      ConfigError(reason) => return :bad_config(reason)
+      CapacityError(reason) => return :bad_capacity(reason)
+    }
+  }
+
   none
 }
 
@@ -86,64 +92,87 @@ type Step =
   | idle(slots: u16)
   | change(capacity: Few, low: Few, high: Few, top: Percent, weight: Percent, marking: Bool)
 
-// Checks what an offer returned against the model's own arrival, and returns the verdict.
-fn Model.check(edit self, sequence: u64, ecn: Ecn, offered: (Decision, u64?)) -> Verdict {
-  (decided, refused) = offered
-  expect (decided.verdict, i128(decided.probability.units)) == @arrive(sequence, ecn)
-  expect decided.sequence == sequence and i128(decided.average.units) == @average
-  expect refused == if decided.verdict is :admitted | :marked { none } else { some(sequence) }
-  decided.verdict
+fn config_of(
+  capacity: Few,
+  low: Few,
+  high: Few,
+  top: Percent,
+  weight: Percent,
+  marking: Bool,
+) -> Config {
+  Config {
+    capacity,
+    min_threshold: low,
+    max_threshold: high,
+    max_probability: Fraction.ratio(top, 100),
+    weight: Fraction.ratio(weight, 100),
+    marking,
+  }
 }
 
-fn compare(config: Config, key: SecretKey, steps: [Step]) -> Set<Verdict> {
-  var gateway = Gateway<u64>.new(config, key), model = Model { config, key }, seen = Set<Verdict>()
-  for step in steps {
-    match step {
-      :arrive(first, count) => for n in 0..count {
-        sequence = first +% u64(n)
-        seen.add(model.check(sequence, :plain, gateway.offer(sequence, sequence)))
-      }
-      :arrive_with_ecn(first, count, ecn) => for n in 0..count {
-        sequence = first +% u64(n)
-        seen.add(model.check(sequence, ecn, gateway.offer(sequence, sequence, ecn)))
-      }
-      :leave(count) => for _ in 0..count {
-        expect gateway.dequeue() == model.leave().map(oldest => oldest.0)
-      }
-      :leave_with_ecn(count) => for _ in 0..count {
-        expect gateway.dequeue_with_ecn() == model.leave()
-      }
-      :idle(slots) => if slots == 0 or model.queue.is_empty() {
-        gateway.idle(slots)
-        for _ in 0..slots { model.sample() }
+// A gateway and a model that take the same steps, and the verdicts that they've met.
+type Pair { gateway: Gateway<u64>, model: Model, seen: Set<Verdict> = Set() }
 
-        // The two round at different points, so the model goes on from the gateway's average.
-        expect (i128(gateway.average.units) - model.average).abs() <= i128(slots)
-        model.average = i128(gateway.average.units)
-      }
-      :change(capacity, low, high, top, weight, marking) => {
-        next = Config {
-          capacity,
-          min_threshold: low,
-          max_threshold: high,
-          max_probability: Fraction.ratio(top, 100),
-          weight: Fraction.ratio(weight, 100),
-          marking,
-        }
-
-        expect refusal(edit gateway, next) == model.change(next)
-      }
+// Takes a step in both, and checks that they answer alike.
+fn Pair.take_step(edit self, step: Step) {
+  match step {
+    :arrive(first, count) => for n in 0..count { @arrive(first +% u64(n), none) }
+    :arrive_with_ecn(first, count, ecn) => for n in 0..count { @arrive(first +% u64(n), ecn) }
+    :leave(count) => for _ in 0..count {
+      expect @gateway.dequeue() == @model.leave().map(oldest => oldest.0)
     }
+    :leave_with_ecn(count) => for _ in 0..count {
+      expect @gateway.dequeue_with_ecn() == @model.leave()
+    }
+    :idle(slots) => if slots == 0 or @model.queue.is_empty() { @idle(slots) }
+    :change(capacity, low, high, top, weight, marking) => {
+      next = config_of(capacity, low, high, top, weight, marking)
+      expect refusal(edit @gateway, next) == @model.change(next)
+    }
+  }
+}
 
-    expect gateway.config == model.config
-    expect gateway.length() <= gateway.config.capacity
-    expect model.average <= i128(gateway.config.capacity) * scale
-    expect Int(gateway.length()) == model.queue.size
-    expect i128(gateway.average.units) == model.average
-    expect i128(gateway.since_drop) == model.since_drop
+// If `ecn` is none, the gateway's offer leaves it out, which has to mean a plain packet.
+fn Pair.arrive(edit self, sequence: u64, ecn: Ecn?) {
+  (decided, refused) = match ecn {
+    some(state) => @gateway.offer(sequence, sequence, state)
+    none => @gateway.offer(sequence, sequence)
   }
 
-  seen
+  expect (decided.verdict, i128(decided.probability.units))
+    == @model.arrive(sequence, ecn else :plain)
+  expect decided.sequence == sequence and i128(decided.average.units) == @model.average
+  expect refused == if decided.verdict is :admitted | :marked { none } else { some(sequence) }
+  @seen.add(decided.verdict)
+}
+
+fn Pair.idle(edit self, slots: u16) {
+  @gateway.idle(slots)
+  for _ in 0..slots { @model.sample() }
+
+  // The two round at different points, so the model goes on from the gateway's average.
+  expect (i128(@gateway.average.units) - @model.average).abs() <= i128(slots)
+  @model.average = i128(@gateway.average.units)
+}
+
+fn Pair.check_state(self) {
+  expect @gateway.config == @model.config
+  expect @gateway.length() <= @gateway.config.capacity
+  expect @model.average <= i128(@gateway.config.capacity) * scale
+  expect Int(@gateway.length()) == @model.queue.size
+  expect i128(@gateway.average.units) == @model.average
+  expect i128(@gateway.since_drop) == @model.since_drop
+}
+
+// Returns the verdicts that the run met.
+fn compare(config: Config, key: SecretKey, steps: [Step]) -> Set<Verdict> {
+  var pair = Pair { gateway: Gateway<u64>.new(config, key), model: Model { config, key } }
+  for step in steps {
+    pair.take_step(step)
+    pair.check_state()
+  }
+
+  pair.seen
 }
 
 test "the gateway agrees with the model" (
@@ -155,15 +184,7 @@ test "the gateway agrees with the model" (
   key: SecretKey,
   steps: List<Step>,
 ) {
-  config = Config {
-    capacity,
-    min_threshold: min(a, b),
-    max_threshold: max(a, b),
-    max_probability: Fraction.ratio(top, 100),
-    weight: Fraction.ratio(weight, 100),
-    marking: each(false, true),
-  }
-
+  config = config_of(capacity, min(a, b), max(a, b), top, weight, marking: each(false, true))
   _ = compare(config, key, steps)
 }
 
