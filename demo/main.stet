@@ -8,6 +8,9 @@ import red { Config, Ecn, Fraction, Gateway, SecretKey }
 // Time is counted in slots, and the link sends one packet in each.
 const duration = 20_000
 
+// The first `capable_senders` senders understand marks.
+type Options { key: SecretKey, marking: Bool = false, capable_senders: Int = 0 }
+
 // A sender spreads `window` packets over each round trip.
 type Sender { round_trip: Int, window: Int = 1, credit: Int = 0, must_back_off: Bool = false }
 
@@ -24,25 +27,25 @@ fn Sender.tick(edit self, slot: Int) -> Int {
   due
 }
 
-// Returns a header, and a row for each decision. Marking is off if `capable_senders` is none.
-fn simulate_link(key: SecretKey, capable_senders: Int? = none) -> List<Text> {
+// Returns a header, and a row for each decision.
+fn simulate_link(options: Options) -> List<Text> {
   config = Config {
     capacity: 100,
     min_threshold: 10,
     max_threshold: 40,
     max_probability: Fraction.ratio(1, 10),
     weight: Fraction.ratio(1, 50),
-    marking: capable_senders is not none,
+    marking: options.marking,
   }
 
   // Here a packet is just the number of its sender.
-  var gateway = Gateway<Int>.new(config, key)
+  var gateway = Gateway<Int>.new(config, options.key)
   var senders = [70, 83, 97, 109, 127, 139, 151, 167].map(round_trip => Sender { round_trip })
   var rows: List<Text> = ["slot,sender,sequence,length,average,probability,verdict"]
   var sequence: u64 = 0
   for slot in 0..duration {
     for number, edit sender in senders {
-      ecn: Ecn = if capable_senders is some(count) and number < count { :capable } else { :plain }
+      ecn: Ecn = if number < options.capable_senders { :capable } else { :plain }
       for _ in 0..sender.tick(slot) {
         length = gateway.length()
         (decision, refused) = gateway.offer(sequence, number, ecn)
@@ -79,24 +82,23 @@ fn choose_key(arguments: [Setting]) -> SecretKey? {
   key
 }
 
-// Returns the key and the number of capable senders, or none if the arguments are wrong.
-fn read_arguments() -> (SecretKey, Int?)? {
-  arguments = Env.args()
-  ["--ecn", count, ..] = arguments else return (try choose_key(arguments), none)
+// Returns none if the arguments are wrong.
+fn read_options(arguments: [Setting]) -> Options? {
+  ["--ecn", count, ..] = arguments else return Options { key: try choose_key(arguments) }
 
   // Only one digit will do, or a key such as 00…01 would pass for a count that was left out.
   [digit] = count.bytes else return none
   if digit is not '0'..='8' { return none }
-  (try choose_key(arguments[2..]), Int(digit - '0'))
+  Options { key: try choose_key(arguments[2..]), marking: true, capable_senders: Int(digit - '0') }
 }
 
 fn main() -> u8 {
-  (key, capable_senders) = read_arguments() else {
+  options = read_options(Env.args()) else {
     Log.line("usage: demo [--ecn N] [KEY], where N is from 0 to 8 and KEY is 32 hex digits")
     return 2
   }
 
-  Log.line("key {codec.hex(key)}")
-  for row in simulate_link(key, capable_senders) { Console.print(row) }
+  Log.line("key {codec.hex(options.key)}")
+  for row in simulate_link(options) { Console.print(row) }
   0
 }

@@ -1,6 +1,8 @@
 import sha256
 import system { FakeEnv, FakeLog, FakeStdout }
 
+const sample_key = "000102030405060708090a0b0c0d0e0f"
+
 data Run { code: u8, output: Text, log: List<Text> }
 
 fn run(arguments: List<Text>) -> Run {
@@ -9,37 +11,6 @@ fn run(arguments: List<Text>) -> Run {
   code = with Console = edit stdout, Log = edit log, Env = env { main() }
   Run { code, output: stdout.out.utf8_lossy(), log: log.lines }
 }
-
-test "the same key replays the run, and another key doesn't" {
-  first = run(["000102030405060708090a0b0c0d0e0f"])
-  expect first.code == 0
-  expect run(["000102030405060708090a0b0c0d0e0f"]) == first
-  expect run(["100102030405060708090a0b0c0d0e0f"]).output != first.output
-}
-
-test "with no argument it draws a new key, and logs one that replays the run" {
-  first = run([])
-  expect first.code == 0 and run([]).log != first.log
-  expect run([first.log[0].trim_prefix("key ")]) == first
-}
-
-test "early drops alone keep the queue from filling" {
-  rows = simulate_link([7; 16])
-  expect rows.any(row => row.ends_with("early_drop"))
-  expect not rows.any(row => row.ends_with("forced_drop") or row.ends_with("full"))
-}
-
-test "a key that isn't 32 hex digits is refused" {
-  refused = run([each("", "0001", "z00102030405060708090a0b0c0d0e0f")])
-  expect refused.code == 2 and refused.output == ""
-}
-
-test "a second argument is refused" {
-  refused = run(["000102030405060708090a0b0c0d0e0f", "more"])
-  expect refused.code == 2 and refused.output == ""
-}
-
-const sample_key = "000102030405060708090a0b0c0d0e0f"
 
 // Counts the rows that have this verdict, for the senders from `first` to `last`.
 fn Run.count(self, verdict: Str, first: Int = 0, last: Int = 7) -> Int {
@@ -52,10 +23,32 @@ fn Run.count(self, verdict: Str, first: Int = 0, last: Int = 7) -> Int {
 
 fn Run.row_count(self) -> Int { @output.lines().size - 1 }
 
+test "the same key replays the run, and another key doesn't" {
+  first = run([sample_key])
+  expect first.code == 0
+  expect run([sample_key]) == first
+  expect run(["100102030405060708090a0b0c0d0e0f"]).output != first.output
+}
+
 test "a key in capitals is the same key, and is logged in small letters" {
   capitals = run(["000102030405060708090A0B0C0D0E0F"])
   expect capitals.log == ["key {sample_key}"]
   expect capitals == run([sample_key]) and capitals.row_count() == 17_826
+}
+
+test "with no key it draws a new one, and logs one that replays the run" {
+  marking = each(false, true)
+  flags: List<Text> = if marking { ["--ecn", "3"] } else { [] }
+  first = run(flags)
+  expect first.code == 0 and (first.count("marked") > 0) == marking
+  expect run(flags).log != first.log
+  expect run(flags + [first.log[0].trim_prefix("key ")]) == first
+}
+
+test "early drops alone keep the queue from filling" {
+  rows = simulate_link(Options { key: [7; 16] })
+  expect rows.any(row => row.ends_with("early_drop"))
+  expect not rows.any(row => row.ends_with("forced_drop") or row.ends_with("full"))
 }
 
 test "with every sender capable, nothing is dropped" {
@@ -82,13 +75,16 @@ test "with no capable sender, the run is the one without marking" {
     == "70218ef93c9a88c7634d55635021634a227f9b6dd03fbe53fad0161389d4e967"
 }
 
-test "with --ecn and no key it draws one, and logs one that replays the run" {
-  first = run(["--ecn", "3"])
-  expect first.code == 0 and first.count("marked") > 0
-  expect run(["--ecn", "3", first.log[0].trim_prefix("key ")]) == first
-}
+const bad_arguments: List<List<Text>> = [
+  // The key isn't 32 hex digits, or something follows it.
+  [""],
+  ["0001"],
+  ["z00102030405060708090a0b0c0d0e0f"],
+  [sample_key, "more"],
+  ["--ecn", "4", "0001"],
+  ["--ecn", "4", sample_key, "more"],
 
-const bad_ecn_arguments: List<List<Text>> = [
+  // N is missing, bad or misplaced.
   ["--ecn"],
   ["--ecn", "9"],
   ["--ecn", "-1"],
@@ -97,14 +93,12 @@ const bad_ecn_arguments: List<List<Text>> = [
   ["--ecn", "9", sample_key],
   ["--ecn", sample_key],
   ["--ecn", "00000000000000000000000000000001"],
-  ["--ecn", "4", "0001"],
-  ["--ecn", "4", sample_key, "more"],
   ["--ecn", "4", "--ecn", "4"],
   [sample_key, "--ecn", "4"],
 ]
 
-test "a missing, bad or misplaced N gets the usage message" {
-  refused = run(each(bad_ecn_arguments))
+test "wrong arguments get the usage message, and no run" {
+  refused = run(each(bad_arguments))
   expect refused.code == 2 and refused.output == ""
   expect refused.log.size == 1 and refused.log[0].starts_with("usage: demo [--ecn N] [KEY]")
 }
