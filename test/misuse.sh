@@ -3,15 +3,12 @@
 # packet on a copy of a gateway, or change a gateway's state behind its back. It runs in the
 # package's folder.
 set -eu
-
-package=$PWD
-project=$(mktemp -d)
-trap 'rm -rf "$project"' EXIT
+. test/project.sh
 
 # Anything that's given a gateway could leak its key or its chances, under any name and as any type.
 # So this lists all that a user can do with one, and `unique` rules out every way to copy it. Before
 # you add a line, make sure that it tells nothing of a packet that hasn't been offered.
-cat > "$project/allowed" <<'INTERFACE'
+cat > "$scratch/allowed" <<'INTERFACE'
 pub unique type Gateway<Packet: Owned> {
   pub readonly config: Config,
   pub readonly average: Average,
@@ -26,11 +23,9 @@ pub fn Gateway.idle(edit self, slots: u64) require slots == 0 or @length() == 0
 pub data Decision { sequence: u64, verdict: Verdict, average: Average, probability: Fraction }
 INTERFACE
 stet doc red.stet | sed 's| *//.*||' | grep -E 'Gateway|^  pub |data Decision' |
-  diff "$project/allowed" - >&2
+  diff "$scratch/allowed" - >&2
 
-cd "$project"
-cp "$package/package.stet" .
-stet add "$package" net/red
+enter_new_project user "$package"
 
 check() {
   cat > main.stet <<PROGRAM
