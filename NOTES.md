@@ -29,8 +29,6 @@ None.
 - A packet that meets a full queue is judged first, so it may be dropped. If its verdict is `full`,
   `since_drop` stays as it was, and offering it again is a new arrival.
 - A new gateway's average is 0. A calm spell, `idle` or an empty queue doesn't reset `since_drop`.
-- One long `idle` rounds differently from several short ones, so a replay has to split its silences
-  as the first run did.
 - Equal thresholds give a step from never dropping to always dropping.
 - A threshold may be above the capacity, and then the average never reaches it. The capacity and
   `max_probability` may be 0.

@@ -1,34 +1,101 @@
 # red
-A Random Early Detection (RED) queue for simulated networks, as a Stet package. It drops packets
-early and gently as its average length grows. Each drop is decided by a keyed hash of the packet's
-sequence number, in integer arithmetic, so the same key and arrivals replay a run exactly. It can
-also mark packets instead of dropping them (ECN), and take new settings in the middle of a run.
+This Stet package is for people who study congestion in simulated networks. It gives your simulator
+a gateway queue with Random Early Detection (RED), which drops a few packets early as its average
+length grows, so that senders slow down before it fills. Each drop is decided by a secret-keyed hash
+of the packet's sequence number, in integer arithmetic. So you can replay an experiment exactly,
+while someone without the key can't work out the draws. The gateway can also mark packets instead of
+dropping them, and take new settings in the middle of a run.
 
-Add it to a project with `stet add PATH/TO/THIS/FOLDER net/red`, and then:
+## A first run
+Make a folder, and run these two commands in it:
+
+    cp PATH/TO/THIS/PACKAGE/package.stet .
+    stet add PATH/TO/THIS/PACKAGE net/red
+
+Then save this as main.stet. It counts time in slots, and its link can send one packet in each. Like
+any simulator, it offers each packet that arrives, takes out each one that's sent, and reports each
+slot in which the link had nothing to send.
 
 ```stet
 import net/red { Config, Gateway, SecretKey }
 
 fn main() {
-  // Keep the key to replay the run, and keep it from anyone who shouldn't predict the drops.
-  var key: SecretKey = [0; 16]
-  key.copy_from(Random.bytes(16))
-
+  // This key is fixed so that you see the same output. The next section draws a secret one.
+  key: SecretKey = [0, 1, 2, 3, 4, 5, 6, 7, 8, 9, 10, 11, 12, 13, 14, 15]
   config = Config { capacity: 30, min_threshold: 5, max_threshold: 15 }
-  var gateway = Gateway<Text>.new(config, key)
+  var gateway = Gateway<Text>.new(config, key), sequence: u64 = 0
 
-  for n in 0..1000 {
-    (decision, refused) = gateway.offer(u64(n), "packet {n}")
-    if refused is some(packet) {
-      Console.print("{packet}: {decision.verdict.name} at {decision.average.to_float()}")
+  for slot in 1..=2000 {
+    // A burst builds up a queue, steady traffic keeps it there, and then the senders fall silent.
+    arrivals = if slot <= 10 { 2 } else if slot <= 1000 { 1 } else { 0 }
+    for _ in 0..arrivals {
+      sequence += 1
+      (decision, refused) = gateway.offer(sequence, "packet {sequence}")
+      if refused is some(packet) {
+        probability = decision.probability.to_float().to_fixed(3)
+        Console.print("{packet}: {decision.verdict.name} at probability {probability}")
+      }
     }
 
-    // The link sends nine packets for every ten that arrive.
-    if n % 10 != 0 { _ = gateway.dequeue() }
+    // Unless it's told of a silence, the gateway judges later packets by the old congestion.
+    if gateway.dequeue() is none { gateway.idle(1) }
+    if slot % 1000 == 0 {
+      Console.print("after slot {slot}, the average is {gateway.average.to_float().to_fixed(2)}")
+    }
   }
 }
 ```
+```console
+$ stet run main.stet
+packet 443: early_drop at probability 0.005
+packet 546: early_drop at probability 0.004
+packet 794: early_drop at probability 1.000
+packet 979: early_drop at probability 0.016
+after slot 1000, the average is 6.95
+after slot 2000, the average is 0.95
+```
 
+## Drawing a key and replaying a run
+For a real study, draw the key at random. Keep it to replay the run, and keep it from anyone who
+shouldn't predict the drops. This program draws a key the first time, and uses it again after that.
+
+```stet
+import io
+import net/red { Config, Gateway, SecretKey }
+
+fn main() {
+  if not io.exists("run.key") { io.save_private("run.key", Random.bytes(16)) }
+  var key: SecretKey = [0; 16]
+  key.copy_from(io.read("run.key"))
+
+  var gateway = Gateway<u64>.new(Config { capacity: 30, min_threshold: 5, max_threshold: 15 }, key)
+  for n in u64(1)..=10_000 {
+    (decision, _) = gateway.offer(n, n)
+    Console.print("{n},{decision.average.to_float()},{decision.verdict.name}")
+
+    // The link sends nine packets for every ten that arrive.
+    if n % 10 != 0 and gateway.dequeue() is none { gateway.idle(1) }
+  }
+}
+```
+```console
+$ stet run main.stet > first.csv
+$ stet run main.stet > replay.csv
+$ cmp -s first.csv replay.csv && echo "the same key gave the same run"
+the same key gave the same run
+$ mv run.key first.key
+$ stet run main.stet > second.csv
+$ cmp -s first.csv second.csv || echo "a new key gave another"
+a new key gave another
+```
+
+A replay needs the same key and settings, and the same calls in the same order. That includes how
+you split your silences, since one long `idle` rounds differently from several short ones.
+
+A gateway never gives out its key and can't be copied, so code that only reads one can't try packets
+on it. To branch an experiment, replay its events into a second gateway with the same key.
+
+## The calls
 | Call | What it does |
 |-|-|
 | `Gateway<T>.new(config, key)` | Makes an empty gateway. It fails if the thresholds are out of order or the weight is 0. |
@@ -43,9 +110,6 @@ fn main() {
 A `Decision` has the `sequence`, the `average` and `probability` that were used, and a `verdict`:
 `admitted`, `marked`, `early_drop`, `forced_drop` or `full`. **`full` isn't a drop.** The queue had
 no room, so the packet is yours to hold or discard. Count it as a loss if you discard it.
-
-A gateway never gives out its key and can't be copied, so code that only reads one can't try packets
-on it. To branch an experiment, replay its events into a second gateway with the same key.
 
 ## Numbering packets
 A sequence number always draws the same chance. So give every transmission a new number, across all
@@ -83,7 +147,8 @@ fn main() {
   }
 }
 ```
-```text
+```console
+$ stet run main.stet
 flow 0 sends "hello" as 0
 flow 1 sends "hello" as 4294967296
 flow 0 sends "hello" as 1
@@ -138,7 +203,8 @@ fn main() {
   }
 }
 ```
-```text
+```console
+$ stet run main.stet
 1 at the first gateway: admitted
 2 at the first gateway: admitted
 3 at the first gateway: admitted
@@ -186,7 +252,8 @@ fn main() {
   Console.print("{gateway.length()} waiting, in a queue for {gateway.config.capacity}")
 }
 ```
-```text
+```console
+$ stet run main.stet
 refused: capacity is below the number of packets that are waiting
 3 waiting, in a queue for 3
 ```
@@ -228,7 +295,8 @@ fn main() {
   }
 }
 ```
-```text
+```console
+$ stet run main.stet
 cut to 10 after packet 5219, with 219 dropped so far
 ```
 

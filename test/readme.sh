@@ -3,25 +3,23 @@
 set -eu
 . test/project.sh
 
-# Writes each example to N.example, and the text block that follows it to N.expected.
+# Writes each example to N.example. Of the console block that follows it, the commands go to
+# N.commands, and what they print to N.expected.
 cd "$scratch"
 awk '
   $0 == "```" { file = "" }
+  file ~ /expected/ && substr($0, 1, 2) == "$ " { print substr($0, 3) > (count ".commands"); next }
   file { print > file }
   $0 == "```stet" { file = (++count) ".example" }
-  $0 == "```text" { file = count ".expected" }
+  $0 == "```console" { file = count ".expected" }
 ' "$package/README.md"
 
-# Each example has to print what's shown.
+# Each example's commands have to print what's shown.
 enter_new_project outputs "$package"
 for example in "$scratch"/*.example; do
   cp "$example" main.stet
-  stet run main.stet > printed
-
-  # The first example draws its own key, so what it prints varies.
-  if [ "$example" != "$scratch/1.example" ]; then
-    diff "${example%.example}.expected" printed >&2
-  fi
+  sh -e "${example%.example}.commands" > printed
+  diff "${example%.example}.expected" printed >&2
 done
 
 # Users copy examples, so none may give two gateways one key. A gateway never gives out its key, so
