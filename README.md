@@ -92,6 +92,10 @@ a new key gave another
 A replay needs the same key and settings, and the same calls in the same order. That includes how
 you split your silences, since one long `idle` rounds differently from several short ones.
 
+**Give each gateway its own key.** Under one key, a sequence number draws the same chance at every
+hop, so congested hops pick the same packets, and nothing warns you. Two hops that each mark 9.5% of
+packets mark about 18% between them with their own keys, but still only 9.5% with one.
+
 A gateway never gives out its key and can't be copied, so code that only reads one can't try packets
 on it. To branch an experiment, replay its events into a second gateway with the same key.
 
@@ -108,8 +112,9 @@ on it. To branch an experiment, replay its events into a second gateway with the
 | `length()`, `average`, `since_drop`, `config` | Read the gateway's state. |
 
 A `Decision` has the `sequence`, the `average` and `probability` that were used, and a `verdict`:
-`admitted`, `marked`, `early_drop`, `forced_drop` or `full`. **`full` isn't a drop.** The queue had
-no room, so the packet is yours to hold or discard. Count it as a loss if you discard it.
+`admitted`, `marked`, `early_drop`, `forced_drop` or `full`. A drop is an `early_drop` or a
+`forced_drop`. **`full` isn't a drop.** The queue had no room, so the packet is yours to hold or
+discard. Count it as a loss if you discard it.
 
 ## Numbering packets
 A sequence number always draws the same chance. So give every transmission a new number, across all
@@ -119,186 +124,32 @@ from 0, one lost 1,854 and another 3,416, where each should lose about 2,350.
 
 One count for all flows is fair. To keep a count for each, so that adding a flow doesn't renumber
 the rest, use the flow's number times 2^32, plus that flow's count of transmissions, repeats
-included. That's fair too, for counts and flow numbers below 2^32.
-
-```stet
-import net/red { Config, Gateway }
-
-type Flow { number: u32, transmissions: u32 = 0 }
-
-// Call this for every transmission, even of a packet that was sent before.
-fn Flow.next_sequence(edit self) -> u64 {
-  sequence = u64(@number) * (1 << 32) + u64(@transmissions)
-  @transmissions += 1
-  sequence
-}
-
-fn main() {
-  config = Config { capacity: 30, min_threshold: 5, max_threshold: 15 }
-  var gateway = Gateway<Text>.new(config, [7; 16])
-  var flows = [Flow { number: 0 }, Flow { number: 1 }]
-
-  // Each flow sends a packet, and then repeats it.
-  for packet in ["hello", "hello"] {
-    for edit flow in flows {
-      (decision, _) = gateway.offer(flow.next_sequence(), packet)
-      Console.print("flow {flow.number} sends \"{packet}\" as {decision.sequence}")
-    }
-  }
-}
-```
-```console
-$ stet run main.stet
-flow 0 sends "hello" as 0
-flow 1 sends "hello" as 4294967296
-flow 0 sends "hello" as 1
-flow 1 sends "hello" as 4294967297
-```
+included. That's fair too, for counts and flow numbers below 2^32
+([example](EXAMPLES.md#a-count-for-each-flow)).
 
 ## Marking instead of dropping
 With Explicit Congestion Notification, a gateway marks a packet and delivers it, and the sender
-backs off. A packet's `Ecn` state is `plain`, `capable` (its sender understands marks) or `marked`
-(capable, and marked by a gateway).
+backs off. A packet's `Ecn` state is `plain`, `capable` (its sender understands marks) or `marked`.
 
 Marking is off unless the `Config` says `marking: true`. With it on, a capable or marked packet that
 would have been an `early_drop` gets the verdict `marked`, which isn't a drop: the packet joins the
 queue, and leaves marked. If there's no room for it, it stays an `early_drop`. Every other verdict
-is the one that a plain packet would get, so from the maximum threshold up every packet is still
-dropped.
-
-On or off, a gateway passes on the marks that it's given. Here a congested gateway marks two
-packets, and a calm one that doesn't mark delivers them:
-
-```stet
-import net/red { Config, Fraction, Gateway, SecretKey }
-
-fn main() {
-  // Give each gateway its own key. Under one key, a sequence number draws the same chance at every
-  // hop, so two congested hops would pick the same packets, and too few would end up marked.
-  first_key: SecretKey = [0, 1, 2, 3, 4, 5, 6, 7, 8, 9, 10, 11, 12, 13, 14, 15]
-  second_key: SecretKey = [16, 17, 18, 19, 20, 21, 22, 23, 24, 25, 26, 27, 28, 29, 30, 31]
-
-  congested = Config {
-    capacity: 10,
-    min_threshold: 2,
-    max_threshold: 6,
-    max_probability: Fraction.ratio(1, 2),  // This isn't a ceiling: see "The algorithm".
-    weight: Fraction.ratio(1, 1),
-    marking: true,
-  }
-
-  calm = Config { capacity: 10, min_threshold: 8, max_threshold: 9 }
-  var first = Gateway<u64>.new(congested, first_key)
-  var second = Gateway<u64>.new(calm, second_key)
-
-  // Each packet is just its sequence number.
-  for n in u64(1)..=7 {
-    (decision, _) = first.offer(n, n, :capable)
-    Console.print("{n} at the first gateway: {decision.verdict.name}")
-  }
-
-  while first.dequeue_with_ecn() is some((n, ecn)) { _ = second.offer(n, n, ecn) }
-  while second.dequeue_with_ecn() is some((n, ecn)) {
-    Console.print("{n} leaves the second {ecn.name}")
-  }
-}
-```
-```console
-$ stet run main.stet
-1 at the first gateway: admitted
-2 at the first gateway: admitted
-3 at the first gateway: admitted
-4 at the first gateway: admitted
-5 at the first gateway: marked
-6 at the first gateway: marked
-7 at the first gateway: forced_drop
-1 leaves the second capable
-2 leaves the second capable
-3 leaves the second capable
-4 leaves the second capable
-5 leaves the second marked
-6 leaves the second marked
-```
-
-Nothing warns you of a shared key. Two hops that each mark 9.5% of packets mark about 18% between
-them with their own keys, but still only 9.5% with one.
+is the one that a plain packet would get. On or off, a gateway passes on the marks that it's given,
+but only `dequeue_with_ecn` tells you of them ([example](EXAMPLES.md#a-chain-of-two-gateways)).
 
 ## Changing the settings during a run
 `reconfigure(config)` gives a running gateway a whole new `Config`, which governs every later
-arrival and silence. The gateway keeps its key, its average, `since_drop` and its waiting packets.
-A change isn't an arrival, so it takes no sample and makes no decision. To replay a run, make the
-same changes at the same points.
+arrival and silence. Build it as `Config { ..gateway.config, capacity: 10 }`, or the settings that
+you leave out go back to their defaults ([example](EXAMPLES.md#a-change-of-settings)). Settings that
+`new` refuses fail with the same `ConfigError`. **The capacity can't go below the queue's length or
+the average,** and that fails with a `CapacityError`, `below_length` or `below_average`. Only
+arrivals and `idle` move the average. If the load eases and both fall, you can try again.
 
-A refused change leaves the gateway as it was. Settings that `new` refuses fail with the same
-`ConfigError`. **The capacity can't go below the queue's length or the average,** since the average
-has to stay within it. That fails with a `CapacityError`, `below_length` or `below_average`. Only
-arrivals and `idle` move the average. If the load eases and both fall, you can try again. The next
-section says what to do if it doesn't.
-
-```stet
-import net/red { Config, Gateway }
-
-fn main() {
-  config = Config { capacity: 30, min_threshold: 5, max_threshold: 15 }
-  var gateway = Gateway<u64>.new(config, [7; 16])
-  for n in u64(1)..=4 { _ = gateway.offer(n, n) }
-
-  // Start from the gateway's own settings, or those that you leave out go back to their defaults.
-  smaller = Config { ..gateway.config, capacity: 3 }
-  gateway.reconfigure(smaller) catch e { Console.print("refused: {e}") }
-
-  _ = gateway.dequeue()
-  gateway.reconfigure(smaller)
-  Console.print("{gateway.length()} waiting, in a queue for {gateway.config.capacity}")
-}
-```
-```console
-$ stet run main.stet
-refused: capacity is below the number of packets that are waiting
-3 waiting, in a queue for 3
-```
-
-### Cutting the capacity under overload
-**Steady overload can hold off a cut for ever,** since the length and the average may never fall
-far enough. So first lower the thresholds until the maximum is well under the new capacity, and then
-try the cut after each arrival. That works while the link is sending. On a stalled link, the queue
-never gets shorter.
-
-**The price is that every arrival is dropped until the average is below the new maximum threshold,**
-which may be well after the cut is accepted.
-
-```stet
-import net/red { CapacityError, Config, Gateway, SecretKey }
-
-// Two packets arrive for each one that the link sends. Returns whether this one was dropped.
-fn overload(edit gateway: Gateway<u64>, n: u64) -> Bool {
-  (decision, _) = gateway.offer(n, n)
-  if n % 2 == 0 { _ = gateway.dequeue() }
-  decision.verdict.is_drop()
-}
-
-fn main() {
-  key: SecretKey = [0, 1, 2, 3, 4, 5, 6, 7, 8, 9, 10, 11, 12, 13, 14, 15]
-  var gateway = Gateway<u64>.new(Config { capacity: 30, min_threshold: 5, max_threshold: 15 }, key)
-  for n in u64(1)..=5000 { _ = overload(edit gateway, n) }
-
-  gateway.reconfigure(Config { ..gateway.config, min_threshold: 2, max_threshold: 5 })
-
-  // Each try keeps the lower thresholds.
-  smaller = Config { ..gateway.config, capacity: 10 }
-  var drops = 0
-  for n in u64(5001)..=20_000 {
-    if overload(edit gateway, n) { drops += 1 }
-    gateway.reconfigure(smaller) catch CapacityError(_) { continue }
-    Console.print("cut to {gateway.config.capacity} after packet {n}, with {drops} dropped so far")
-    break
-  }
-}
-```
-```console
-$ stet run main.stet
-cut to 10 after packet 5219, with 219 dropped so far
-```
+**Steady overload can hold off a cut for ever.** So first lower the thresholds until the maximum is
+well under the new capacity, and then try the cut after each arrival. That works while the link is
+sending, but on a stalled link the queue never gets shorter. **The price is that every arrival is
+dropped until the average is below the new maximum threshold,** which may be well after the cut is
+accepted ([example](EXAMPLES.md#cutting-the-capacity-under-overload)).
 
 ## The algorithm
 On each arrival, with `length` packets already waiting:
@@ -311,9 +162,10 @@ On each arrival, with `length` packets already waiting:
     chance      = the top 32 bits of SipHash-2-4(key, the sequence's 8 little-endian bytes) / 2^32
 
 The packet is dropped, or gets the verdict `marked`, if `chance < probability`. Either returns
-`since_drop` to zero. Numbers have 32 bits after the point, which is why the capacity and the
-thresholds are u32s. The average is rounded toward `length`, and the rest down. `idle(slots)`
-multiplies the average by `(1 - weight)^slots`.
+`since_drop` to zero, and each `admitted` adds one to it, even for a packet that came marked.
+Numbers have 32 bits after the point, which is why the capacity and the thresholds are u32s. The
+average is rounded toward `length`, and the rest down. `idle(slots)` multiplies the average by
+`(1 - weight)^slots`.
 
 `weight` is 1/500 and `max_probability` is 1/50 unless you set them, as in
 `weight: Fraction.ratio(1, 64)`. **`max_probability` isn't a ceiling on the drop rate.** It only
@@ -338,89 +190,50 @@ On one x86-64 core, an offer and a dequeue take about 6 ns below the minimum thr
 between the thresholds.
 
 ## What's proved
-These hold through changes of settings too, and each speaks of the settings at the time. A drop is
-an `early_drop` or a `forced_drop`. A full queue hands packets back however low the average is.
+These hold through changes of settings too, and each speaks of the settings at the time.
 
-**Drops**
 - The average stays between zero and the capacity, and the queue never holds more than its capacity.
-- While the average is below the minimum threshold, no packet is dropped or newly marked. At or
-  above the maximum, every packet is dropped, whatever its `Ecn` state.
-- Each arrival's average, probability and chance follow the formulas above, rounding included, and
-  the verdict is a drop or `marked` exactly when the chance is below that probability.
-- Under the same settings, a higher average or a higher `since_drop` never lowers the probability.
-- While the average is short of the maximum threshold, the packet after a drop or a `marked` verdict
-  faces no more than `max_probability`.
-- `since_drop` returns to zero at every drop and every `marked` verdict, and otherwise counts the
-  packets admitted, including those that came marked.
+- Below the minimum threshold, no packet is dropped or newly marked, though a full queue still hands
+  packets back. At or above the maximum, every packet is dropped.
+- Each decision follows the algorithm and the rule for marking above, rounding included, and so does
+  `since_drop`. A higher average or `since_drop` never lowers the probability. Short of the maximum
+  threshold, the packet after a drop or a `marked` verdict faces no more than `max_probability`.
 - A new gateway admits every packet for as long as each one finds room, and fewer than
   `min_threshold` waiting, unless a change lowers `min_threshold` to the average or below. After
-  congestion, even a packet that finds the queue empty may be dropped, until the average has fallen.
-
-**Runs**
-- Two runs with the same key and settings make the same decisions, whatever the packets hold, if
-  they have the same arrivals, departures, silences and changes in the same order. An arrival is a
-  sequence number and an `Ecn` state.
-- A packet is either handed back or queued, and queued packets leave in order.
-- `idle` changes only the average, and never raises it. The result is rounded down from its formula
-  by at most 2^-32 packets for each slot, and the exact rounding is proved too.
-- A silence of 0 slots never panics, and leaves the gateway exactly as it was, whatever its state.
-
-**Marking**
-- A packet whose chance is below the probability is `marked`, and not dropped, exactly when marking
-  is on, the packet isn't plain, the queue has room and the average is short of the maximum
-  threshold.
-- A packet leaves marked exactly when it came marked or got the verdict `marked`, and otherwise
-  leaves in the state it came in. A plain packet is never marked. Only `dequeue_with_ecn` gives you
-  that state, so a mark is lost if you take its packet out with `dequeue`.
-- Marking only ever spares a packet. From the same queue state, key and sequence number, a capable
-  or marked packet gets a plain one's decision, except that `early_drop` may become `marked`.
-- With marking off, the packets' states make no difference to any decision. With only plain packets,
-  turning marking on makes none. That earlier versions made the same decisions is only tested.
-
-**Changing the settings**
-- An accepted change sets the settings to those given. The average, `since_drop` and the waiting
-  packets, in their order and states, stay as they were.
-- A change is refused exactly when `new` would refuse its settings, or its capacity is below the
-  queue's length or the average. Where `new` would refuse it, the reason is the same.
-- A refused change leaves the gateway exactly as it was. So does a change to the settings that it
-  already has, which is always accepted. Neither can alter a later decision.
-- No call changes a gateway's key, and none but `reconfigure` changes its settings.
-
-**Panics**
+  congestion, even a packet that finds the queue empty may be dropped.
+- Two runs with the same key, settings and calls make the same decisions, whatever the packets hold.
+- A packet is either handed back or queued, and queued packets leave in order. Each leaves marked if
+  its verdict was `marked`, and otherwise in the state it came in.
+- From the same state, a capable or marked packet gets a plain one's decision, except that
+  `early_drop` may become `marked`. With marking off, or only plain packets, ECN alters no decision.
+- `idle` changes only the average, never raises it, and falls short of its formula by at most 2^-32
+  packets for each slot. A silence of 0 slots never panics, and changes nothing.
+- A change of settings is refused in just the cases above, and then changes nothing. If it's
+  accepted, it changes only the settings. No other call changes them, and none changes the key.
 - A gateway's calls never panic, apart from the cases at the end of this page, and `offer`,
-  `dequeue`, `dequeue_with_ecn`, `idle` and `reconfigure` always come to an end. Running out of
-  memory isn't covered.
+  `dequeue`, `dequeue_with_ecn`, `idle` and `reconfigure` always come to an end.
 
-The proofs are about one version of the package, and are checked for packets of Int, Text or u64,
-though the gateway never looks inside a packet. They take SipHash-2-4 to be what Stet's standard
-library defines. They don't cover the default settings, `to_float`, the demo or the benchmark.
+The proofs are about one gateway at a time, in one version of the package. They're checked for
+packets of Int, Text or u64, though the gateway never looks inside a packet. They take SipHash-2-4
+to be what Stet's standard library defines. They don't cover running out of memory, the default
+settings, `to_float`, the demo or the benchmark.
 
 That outsiders can't predict drops isn't proved: it rests on SipHash and on the key staying secret.
 The key can't hide a drop whose probability is 1, as the first one after a long calm spell usually
 is.
 
 ## What's only tested
-- Runs replay from one version to the next. Three whole runs are pinned to decisions that a separate
-  implementation recorded, and are replayed in native, JavaScript and Wasm builds. They're
-  replayed with marking off in each state, and with marking on for plain packets.
-- A mark passes along a chain of gateways. The proofs are about one gateway at a time, and
-  test/readme.sh runs the example of two gateways and compares what it prints.
-- The demo's senders back off at a mark, and its counts of each verdict are pinned for one key.
-- Chances match OpenSSL's SipHash. The defaults are 1/50 and 1/500, with marking off.
-- `to_float` gives the nearest float.
-- Drops are evenly spread, and differ from key to key. Two hops mark mostly different packets with
-  their own keys, and the same ones with a shared key (tests/studies.tests).
-- At a steady average, the share that's dropped or newly marked is about `2 * base / (1 + base)`.
-- Identical flows lose about equally when they're numbered in either of the ways above.
+- Runs replay from one version to the next. Three runs that a separate implementation recorded are
+  replayed in native, JavaScript and Wasm builds, and chances match OpenSSL's SipHash.
+- The gateway agrees with a plain model, through arrivals, departures, silences and changes.
+- Drops are evenly spread, and differ from key to key. The advice and the figures on keys,
+  numbering, the drop rate and cuts in capacity are checked by long runs.
 - `idle` is off by no more than (64 + average) * 2^-32 packets, however long the silence. The proved
   bound is looser for long ones, and reaches a whole packet at 2^32 slots.
-- The gateway agrees with a plain model, through arrivals in every state, departures, silences and
-  changes of settings, with marking on and off.
-- Short runs that change each setting make the decisions that tests/reconfigure.tests spells out.
-  The wording of a refusal is only tested too.
-- Steady overload holds off a cut in capacity, and lowering the thresholds first lets it through.
 - A user's program doesn't compile if it reads a gateway's key, copies, prints or encodes a gateway,
-  or sets its fields. A gateway has no calls but those above (test/misuse.sh).
+  or sets its fields. But a failed `expect` in your own tests can print a gateway, key and all.
+- The defaults, `to_float`, the wording of refusals, the demo and a mark's way along a chain of
+  gateways have tests. Every example here and in EXAMPLES.md is run, and has to print what's shown.
 
 These are checked at run time, and panic: `idle` for 1 slot or more while a packet waits, a
 `Fraction` above 1 or with a denominator of 0, and more than 2^56 admissions without a drop or a

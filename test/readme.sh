@@ -1,5 +1,6 @@
 #!/bin/sh
-# Runs the README's examples in an empty project, as a user would. It runs in the package's folder.
+# Runs the examples of README.md and EXAMPLES.md in an empty project, as a user would. It runs in
+# the package's folder.
 set -eu
 . test/project.sh
 
@@ -12,7 +13,7 @@ awk '
   file { print > file }
   $0 == "```stet" { file = (++count) ".example" }
   $0 == "```console" { file = count ".expected" }
-' "$package/README.md"
+' "$package/README.md" "$package/EXAMPLES.md"
 
 # Each example's commands have to print what's shown.
 enter_new_project outputs "$package"
